@@ -1,0 +1,62 @@
+// Reads one limit line, such as `oven.temp C 160 200.5`.
+
+// Limits are exact, so two of them never compare wrongly because of rounding.
+pub type Number = Decimal(9)
+
+// `low` may be above `high` here. That's only a conflict if no other layer overrides the pair.
+pub data LimitLine { tag: Text, unit: Text, low: Number, high: Number }
+
+pub type LineError =
+  | field_count(Int)
+  | bad_tag(Text)
+  | undeclared_unit(Text)
+  | not_decimal(Text)
+  | does_not_fit(Text)
+
+// The rule for a tag, and for the name of a product or a band.
+pub fn is_name(word: Str) -> Bool {
+  first = word.get(0) else return false
+  (first.is_letter() or first.is_digit())
+    and word.bytes.all(byte => byte.is_letter() or byte.is_digit() or byte is '.' | '_' | '-')
+}
+
+fn is_digits(text: Str) -> Bool {
+  not text.is_empty() and text.bytes.all(byte => byte.is_digit())
+}
+
+// This is stricter than `Number.read`, which also takes `1e3`, `.5` and `5.`.
+fn is_decimal(word: Str) -> Bool {
+  unsigned = word.strip_prefix("-") else word.strip_prefix("+") else word
+  (whole, fraction) = unsigned.cut('.')
+  is_digits(whole) and if fraction is some(digits) { is_digits(digits) } else { true }
+}
+
+fn read_number(word: Str) -> Number {
+  if not is_decimal(word) { fail LineError.not_decimal(word) }
+  Number.read(word) else fail LineError.does_not_fit(word)
+}
+
+pub fn parse(fields: [Str], units: Set<Text>) -> LimitLine {
+  // A line is accepted exactly when it's a tag, a declared unit and two decimal numbers that fit.
+  claim succeeds
+    == (fields.size == 4
+      and is_name(fields[0])
+      and units.has(fields[1])
+      and is_decimal(fields[2])
+      and Number.read(fields[2]) is not none
+      and is_decimal(fields[3])
+      and Number.read(fields[3]) is not none)
+
+  // It's taken as it was written.
+  claim if succeeds {
+    result.tag == fields[0]
+      and result.unit == fields[1]
+      and Number.read(fields[2]) == result.low
+      and Number.read(fields[3]) == result.high
+  }
+
+  [tag, unit, low, high] = fields else fail LineError.field_count(fields.size)
+  if not is_name(tag) { fail LineError.bad_tag(tag) }
+  if not units.has(unit) { fail LineError.undeclared_unit(unit) }
+  LimitLine { tag, unit, low: read_number(low), high: read_number(high) }
+}
