@@ -1,0 +1,67 @@
+import ./helpers { files }
+
+test "each limit has its layer and its line" {
+  parsed = parse(files("units: C bar\noven C 1 2\n", "\nfeed bar 3 4.5", "oven C -1 0\n"))
+  expect parsed.base.entry_list().map(entry => (entry.key, entry.value))
+    == [("oven", Limit { unit: "C", low: 1, high: 2, layer: :base, line_number: 2 })]
+  expect parsed.product.get("feed")
+    == Limit { unit: "bar", low: 3, high: 4.5, layer: :product, line_number: 2 }
+  expect parsed.temperature.get("oven")
+    == Limit { unit: "C", low: -1, high: 0, layer: :temperature, line_number: 1 }
+}
+
+test "comments, blank lines, tabs, CR LF and a byte-order mark are allowed" {
+  parsed = parse(files("\u{feff}# plant\r\nunits: °C\r\n \t\r\n  # ovens\r\n\toven\t°C  1 2 \r\n"))
+  expect parsed.base.keys() == ["oven"]
+  expect parsed.product.is_empty() and parsed.temperature.is_empty()
+}
+
+test "the base file has to begin with its units" {
+  base = each("", "# nothing\n", "units:\n", "oven C 1 2\nunits: C\n")
+  expect parse(files(base)) fails BadLine { layer: :base, line_number: 1, problem: :units_expected }
+}
+
+test "no other line can declare a unit" {
+  expect parse(files("units: C\nunits: F\n")) fails BadLine { layer: :base, line_number: 2, .. }
+  expect parse(files("units: C", "units: F\n")) fails BadLine {
+    layer: :product,
+    line_number: 1,
+    ..,
+  }
+
+  expect parse(files("units: C", "", "# hot\noven F 1 2")) fails BadLine {
+    layer: :temperature,
+    line_number: 2,
+    problem: :bad_limit(:undeclared_unit("F")),
+  }
+}
+
+test "a tag can't be set twice in one file" {
+  expect parse(files("units: C", "oven C 1 2\nvat C 1 2\noven C 1 2")) fails BadLine {
+    layer: :product,
+    line_number: 3,
+    problem: :repeated_tag("oven", 1),
+  }
+}
+
+test "a lone CR can't hide a limit in a comment" {
+  expect parse(files("units: C", "# widget\roven C 1 2\r")) fails BadLine {
+    layer: :product,
+    line_number: 1,
+    problem: :stray_carriage_return,
+  }
+}
+
+test "a file in another encoding is refused" {
+  expect parse(files(concat(["units: C\n# in ", [0xb0], "C\n"]))) fails BadLine {
+    layer: :base,
+    line_number: 2,
+    problem: :not_utf8,
+  }
+}
+
+test "any bytes are either read or refused at one of their lines" (contents: List<u8>) {
+  _ = parse(files("units: C", contents)) catch e {
+    expect e.layer == :product and 1 <= e.line_number <= contents.count(byte => byte == '\n') + 1
+  }
+}
