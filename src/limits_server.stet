@@ -1,0 +1,106 @@
+// Fetches the layers' files, with their revisions, from the server that the engineers keep them on.
+import web
+import ./layers { Layer, PerLayer }
+import ./limit_line
+
+pub type Name = Text
+  where limit_line.is_name(it),
+    "has to be letters, digits, '.', '_' and '-', and begin with a letter or a digit"
+
+// What a station is running now.
+pub data Selection { product: Name, band: Name }
+
+// What the server had for one selection.
+pub data Snapshot { revisions: PerLayer<Text>, contents: PerLayer<List<u8>> }
+
+pub type FetchProblem = no_response(Text) | status(u16) | no_length | no_revision
+pub data Unavailable { layer: Layer, problem: FetchProblem }
+
+pub type Server { api: web.Client }
+
+pub fn at(url: Url) -> Server {
+  retry = web.Retry { max_attempts: 3, time_limit: 20s }
+  Server { api: web.Client { site: web.site(url), timeout: 5s, retry } }
+}
+
+data File { revision: Text, contents: List<u8> }
+
+// This never asks for a 304. Many servers make a revision from a file's size and its time in whole
+// seconds, so only the content shows for certain that the file is the same.
+fn Server.fetch(self, layer: Layer, selection: Selection) -> File fails Unavailable {
+  // A file is only taken from a 200 response whose end was marked.
+  claim if succeeds {
+    last web.Client.send returned :response(response)
+      and response.status == 200
+      and not response.maybe_truncated
+      and response.body == result.contents
+  }
+
+  // The header keeps a proxy from answering with a copy that it hasn't checked.
+  call = web.Request { headers: [("cache-control", "no-cache")] }
+  sent = match layer {
+    :base => @api.send("/base.limits", call)
+    :product => @api.send("/products/{selection.product}.limits", call)
+    :temperature => @api.send("/temperature/{selection.band}.limits", call)
+  }
+
+  :response(response) = sent else fail Unavailable { layer, problem: :no_response(sent.describe()) }
+  if response.status != 200 {
+    fail Unavailable { layer, problem: :status(response.status) }
+  }
+
+  if response.maybe_truncated { fail Unavailable { layer, problem: :no_length } }
+  revision = revision_of(response) else fail Unavailable { layer, problem: :no_revision }
+  File { revision, contents: response.body }
+}
+
+fn revision_of(response: web.Response) -> Text? {
+  for name in ["etag", "last-modified"] {
+    if response.header(name) is some(value) and not value.is_blank() { return Text(value) }
+  }
+
+  none
+}
+
+pub fn Server.fetch_all(self, selection: Selection) -> Snapshot fails Unavailable {
+  claim if succeeds {
+    any Server.fetch(_, layer, asked) returned file {
+      layer == :base
+        and asked == selection
+        and file == File { revision: result.revisions.base, contents: result.contents.base }
+    }
+  }
+
+  claim if succeeds {
+    any Server.fetch(_, layer, asked) returned file {
+      layer == :product
+        and asked == selection
+        and file == File { revision: result.revisions.product, contents: result.contents.product }
+    }
+  }
+
+  claim if succeeds {
+    any Server.fetch(_, layer, asked) returned file {
+      layer == :temperature
+        and asked == selection
+        and file
+          == File { revision: result.revisions.temperature, contents: result.contents.temperature }
+    }
+  }
+
+  base = @fetch(:base, selection)
+  product = @fetch(:product, selection)
+  temperature = @fetch(:temperature, selection)
+  Snapshot {
+    revisions: PerLayer {
+      base: base.revision,
+      product: product.revision,
+      temperature: temperature.revision,
+    },
+    contents: PerLayer {
+      base: base.contents,
+      product: product.contents,
+      temperature: temperature.contents,
+    },
+  }
+}
