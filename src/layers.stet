@@ -6,6 +6,14 @@ pub type Layer = base | product | temperature
 
 pub data PerLayer<T> { base: T, product: T, temperature: T }
 
+pub fn PerLayer.of<T>(self, layer: Layer) -> read T {
+  match layer {
+    :base => @base
+    :product => @product
+    :temperature => @temperature
+  }
+}
+
 // A pair of limits, and where it was set.
 pub data Limit { unit: Text, low: Number, high: Number, layer: Layer, line_number: Int }
 

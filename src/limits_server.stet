@@ -16,6 +16,11 @@ pub data Snapshot { revisions: PerLayer<Text>, contents: PerLayer<List<u8>> }
 pub type FetchProblem = no_response(Text) | status(u16) | no_length | no_revision
 pub data Unavailable { layer: Layer, problem: FetchProblem }
 
+// `layer` differed between the last two readings.
+pub data KeepsChanging { layer: Layer }
+
+const max_readings = 4
+
 pub type Server { api: web.Client }
 
 pub fn at(url: Url) -> Server {
@@ -62,7 +67,7 @@ fn revision_of(response: web.Response) -> Text? {
   none
 }
 
-pub fn Server.fetch_all(self, selection: Selection) -> Snapshot fails Unavailable {
+fn Server.fetch_all(self, selection: Selection) -> Snapshot fails Unavailable {
   claim if succeeds {
     any Server.fetch(_, layer, asked) returned file {
       layer == :base
@@ -102,5 +107,36 @@ pub fn Server.fetch_all(self, selection: Selection) -> Snapshot fails Unavailabl
       product: product.contents,
       temperature: temperature.contents,
     },
+  }
+}
+
+fn changed_layer(before: Snapshot, after: Snapshot) -> Layer? {
+  claim (result is none) == (before == after)
+
+  for layer in Layer.all {
+    if before.revisions.of(layer) != after.revisions.of(layer)
+        or before.contents.of(layer) != after.contents.of(layer) {
+      return layer
+    }
+  }
+
+  none
+}
+
+// One reading isn't enough: the base could be revised while the other files are being fetched, and
+// the set would then be stale already, or a mix that was never on the server. So this reads the
+// layers until two readings in a row agree.
+pub fn Server.current(self, selection: Selection) -> Snapshot fails Unavailable | KeepsChanging {
+  claim if succeeds {
+    last Server.fetch_all(_, asked) returned latest and asked == selection and latest == result
+  }
+
+  var previous = @fetch_all(selection), readings = 1
+  loop {
+    latest = @fetch_all(selection)
+    readings += 1
+    layer = changed_layer(previous, latest) else return latest
+    if readings == max_readings { fail KeepsChanging { layer } }
+    previous = latest
   }
 }

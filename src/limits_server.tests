@@ -4,12 +4,15 @@ import ./helpers { file_response, files, status_response, with_server }
 
 with fake_net, Http = client.new_pool(quiet: true)
 
-type Outcome = fetched(Snapshot) | unavailable(Unavailable)
+type Outcome = fetched(Snapshot) | unavailable(Unavailable) | keeps_changing(Layer)
 
 fn fetch_from(respond: fn(Int, Str) -> Text) -> Outcome {
   with_server(respond, server => {
-    Outcome.fetched(server.fetch_all(Selection { product: "widget", band: "hot" })) catch e {
-      Outcome.unavailable(e)
+    Outcome.fetched(server.current(Selection { product: "widget", band: "hot" })) catch e {
+      match e {
+        Unavailable(unavailable) => Outcome.unavailable(unavailable)
+        KeepsChanging(changing) => Outcome.keeps_changing(changing.layer)
+      }
     }
   })
 }
@@ -65,4 +68,40 @@ test "a busy server is asked again" {
   })
 
   expect outcome is :fetched(_)
+}
+
+test "layers that are revised together are never mixed with older ones" {
+  revised_at = each(0..=5)
+  outcome = fetch_from((earlier, _) => {
+    if earlier < revised_at { file_response("1", "old") } else { file_response("2", "new") }
+  })
+
+  expect outcome == :fetched(Snapshot {
+    revisions: PerLayer { base: "2", product: "2", temperature: "2" },
+    contents: files("new", "new", "new"),
+  })
+}
+
+test "a layer whose revision or content never settles is an error" {
+  (layer, folder) =
+    each((Layer.base, "/base"), (Layer.product, "/products"), (Layer.temperature, "/temperature"))
+  changes_revision = each(true, false)
+  var requests = 0
+  outcome = fetch_from((earlier, path) => {
+    requests += 1
+    version = if path.starts_with(folder) { "{earlier}" } else { "1" }
+    if changes_revision { file_response(version, "") } else { file_response("1", version) }
+  })
+
+  expect outcome == :keeps_changing(layer) and requests == 12
+}
+
+test "the first reading isn't used if the second one fails" {
+  outcome = fetch_from((earlier, _) => if earlier == 4 {
+    status_response(404)
+  } else {
+    file_response("1", "")
+  })
+
+  expect outcome == product_is_unavailable(:status(404))
 }
