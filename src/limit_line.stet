@@ -13,6 +13,9 @@ pub type LineError =
   | not_decimal(Text)
   | does_not_fit(Text)
 
+pub const name_rule =
+  "has to be letters, digits, '.', '_' and '-', and begin with a letter or a digit"
+
 // The rule for a tag, and for the name of a product or a band.
 pub fn is_name(word: Str) -> Bool {
   first = word.get(0) else return false

@@ -3,9 +3,7 @@ import web
 import ./layers { Layer, PerLayer }
 import ./limit_line
 
-pub type Name = Text
-  where limit_line.is_name(it),
-    "has to be letters, digits, '.', '_' and '-', and begin with a letter or a digit"
+pub type Name = Text where limit_line.is_name(it), "has to be a plain name, such as widget-2"
 
 // What a station is running now.
 pub data Selection { product: Name, band: Name }

@@ -1,0 +1,85 @@
+// Words the merged limits, and the reasons that there may be none.
+import printf
+import ./layers { BadLine, Layer, LineProblem, PerLayer }
+import ./limit_line { LineError, Number }
+import ./limits_server { KeepsChanging, Unavailable }
+import ./merge { Conflict, MergedSet }
+
+// Ends each answer, so that a console can tell a whole one from one that was cut off.
+const end_line = "end\n"
+
+// Units, revisions and bad fields come from the server, so they could hold control characters.
+fn line(text: Str) -> Text { "{printf.replace_control_chars(text)}\n" }
+
+fn number(value: Number) -> Text { value.text().without_trailing_zeros() }
+
+pub fn limits(revisions: PerLayer<Text>, set: MergedSet) -> Text {
+  var text = ""
+  for layer in Layer.all { text.add(line("revision {layer} {revisions.of(layer)}")) }
+  for tag, limit in set.limits {
+    text.add(
+      line("limit {tag} {limit.unit} {number(limit.low)} {number(limit.high)} {limit.layer}")
+    )
+  }
+
+  text + end_line
+}
+
+pub fn errors(messages: [Text]) -> Text {
+  messages.map(message => line("error: {message}")).join("")
+}
+
+fn place(layer: Layer, line_number: Int) -> Text { "{layer} line {line_number}" }
+
+pub fn conflict(found: Conflict) -> Text {
+  match found {
+    :low_above_high(tag, limit) => {
+      source = place(limit.layer, limit.line_number)
+      "{tag}: low {number(limit.low)} ({source}) is above high {number(limit.high)} ({source})"
+    }
+    :different_units(tag, overridden, winner) => {
+      winner_source = place(winner.layer, winner.line_number)
+      overridden_source = place(overridden.layer, overridden.line_number)
+      "{tag}: unit {winner.unit} ({winner_source}) differs from {overridden.unit} ({overridden_source})"
+    }
+  }
+}
+
+pub fn bad_line(bad: BadLine) -> Text {
+  "{place(bad.layer, bad.line_number)}: {line_problem(bad.problem)}"
+}
+
+fn line_problem(problem: LineProblem) -> Text {
+  match problem {
+    :not_utf8 => "the text isn't UTF-8"
+    :stray_carriage_return => "a line has to end with LF or CR LF, and not with CR alone"
+    :units_expected => "the file has to begin by declaring its units, as in 'units: C bar'"
+    :bad_limit(error) => line_error(error)
+    :repeated_tag(tag, first) => "{tag} is already set on line {first}"
+  }
+}
+
+fn line_error(error: LineError) -> Text {
+  match error {
+    :field_count(count) => "expected the 4 fields TAG UNIT LOW HIGH, but found {count}"
+    :bad_tag(tag) => "the tag '{tag}' {limit_line.name_rule}"
+    :undeclared_unit(unit) => "the unit '{unit}' isn't declared in the base file"
+    :not_decimal(word) => "'{word}' isn't a decimal number, such as -12.5"
+    :does_not_fit(word) => "'{word}' has more than 9 decimal places, or is beyond 9.2 billion"
+  }
+}
+
+pub fn unavailable(failure: Unavailable) -> Text {
+  reason = match failure.problem {
+    :no_response(description) => description
+    :status(status) => "the server responded with status {status}"
+    :no_length => "the response has no length, so it may have been cut short"
+    :no_revision => "the response has no ETag or Last-Modified to give its revision"
+  }
+
+  "can't fetch the {failure.layer} layer: {reason}"
+}
+
+pub fn keeps_changing(failure: KeepsChanging) -> Text {
+  "the {failure.layer} layer kept changing while it was being read, so ask again"
+}
