@@ -1,4 +1,4 @@
-// limits PRODUCT BAND
+// limits [PRODUCT BAND]
 //
 // Prints a station's merged alarm limits. LIMITS_URL says where the layers' files are.
 import cli
@@ -10,14 +10,16 @@ import ./report
 import ./station
 
 // Prints the alarm limits for a product and a temperature band, from the server at LIMITS_URL.
-data Options { product: Name, band: Name }
+// With neither, it answers each line of standard input, which has to be PRODUCT BAND.
+data Options { product: Name?, band: Name? }
+  where (product is none) == (band is none), "PRODUCT needs a BAND after it"
 
 Options is cli.Cli { product as "PRODUCT", band as "BAND" }
 
 const exit_refused: u8 = 1
 const exit_bad_usage: u8 = 2
 const exit_unavailable: u8 = 3
-const exit_output_lost: u8 = 4
+const exit_stream_failed: u8 = 4
 
 fn configured_server() -> Server {
   limits_server.at(
@@ -35,14 +37,21 @@ fn answer_once(server: Server, selection: Selection) -> u8 fails io.Error {
   0
 }
 
+fn run(server: Server, options: Options) -> u8 fails io.Error {
+  if (options.product, options.band) is (some(product), some(band)) {
+    return answer_once(server, Selection { product, band })
+  }
+
+  io.each_stdin_line(line => station.reply(server, line))
+  0
+}
+
 fn main() -> u8 {
   options = cli.read<Options>("limits") catch e { return cli.report(e) }
   server = configured_server() catch e { return io.report(exit_bad_usage, "error: {e}") }
 
   // The answer says why a call failed, so the client needn't log it too.
   with Http = client.new_pool(quiet: true) {
-    answer_once(server, Selection { product: options.product, band: options.band }) catch e {
-      io.report(exit_output_lost, "error: {e}")
-    }
+    run(server, options) catch e { io.report(exit_stream_failed, "error: {e}") }
   }
 }

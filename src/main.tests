@@ -1,8 +1,8 @@
 // These tests run the real main against a fake limits server, on a simulated machine.
 import ./limit_line
 import server/scenarios {
-  CommandResult, FakeResponse, PeerRequest, Peers, peer_address, run_command, set_peer,
-  start_command,
+  CommandResult, FakeResponse, HostProcess, PeerRequest, Peers, becomes_true, peer_address,
+  run_command, set_peer, start_command,
 }
 
 with scenarios
@@ -138,5 +138,36 @@ test "output that's lost is reported" {
     process = start_command("widget hot")
     process.close_output()
     expect process.wait_for_exit(1m) == 4
+  })
+}
+
+// ## A console that keeps the tool running
+
+// Sends one request, and waits for its whole answer.
+fn ask(console: HostProcess, request: Str) -> Text {
+  start = console.stdout().size
+  console.type_text("{request}\n")
+  expect becomes_true(5m, () => console.stdout()[start..].ends_with("end\n"))
+  console.stdout()[start..]
+}
+
+test "each line gets one answer, and an error doesn't end the session" {
+  with_plant(() => {
+    bad_request = "error: {report.bad_request}\nend\n"
+    not_found =
+      "error: can't fetch the temperature layer: the server responded with status 404\nend\n"
+    expect run_command("", input: "widget\n\n../base hot\nwidget icy\n widget\thot\r\n")
+      == CommandResult { stdout: bad_request.repeat(3) + not_found + widget_when_hot }
+  })
+}
+
+test "a request is answered while the input is still open, from the files as they are then" {
+  with_plant(() => {
+    console = start_command("")
+    expect ask(console, "widget hot") == widget_when_hot
+    Peers.publish("products/widget", "oven C 170 190\n")
+    expect ask(console, "widget hot").contains("limit oven C 170 190 product\n")
+    console.close_input()
+    expect console.wait_for_exit(1s) == 0
   })
 }

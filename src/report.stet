@@ -6,7 +6,9 @@ import ./limits_server { KeepsChanging, Unavailable }
 import ./merge { Conflict, MergedSet }
 
 // Ends each answer, so that a console can tell a whole one from one that was cut off.
-const end_line = "end\n"
+pub const end_line = "end\n"
+
+pub const bad_request = "expected PRODUCT BAND, as two plain names such as widget-2 hot"
 
 // Units, revisions and bad fields come from the server, so they could hold control characters.
 fn line(text: Str) -> Text { "{printf.replace_control_chars(text)}\n" }

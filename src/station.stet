@@ -1,6 +1,7 @@
 // Answers a station's requests for its limits.
+import io
 import ./layers { BadLine }
-import ./limits_server { KeepsChanging, Selection, Server, Unavailable }
+import ./limits_server { KeepsChanging, Name, Selection, Server, Unavailable }
 import ./merge { Refusal }
 import ./report
 
@@ -30,4 +31,23 @@ pub fn answer(server: Server, selection: Selection) -> Text fails NoLimits {
   }
 
   report.limits(snapshot.revisions, set)
+}
+
+fn parse_request(line: [u8]) -> Selection? {
+  [product, band] = (try line.utf8()).words().list() else return none
+  Selection { product: try Name.of(product), band: try Name.of(band) }
+}
+
+// Prints the answer to one line from a console. An error is an answer too, so that the console
+// gets exactly one for each line.
+pub fn reply(server: Server, line: [u8]) fails io.Error {
+  claim io.write_stdout.calls.size == 1
+
+  text = if parse_request(line) is some(selection) {
+    answer(server, selection) catch e { report.errors(e.messages()) + report.end_line }
+  } else {
+    report.errors([report.bad_request]) + report.end_line
+  }
+
+  io.write_stdout(text)
 }
