@@ -7,7 +7,7 @@ import io
 import settings
 import ./limits_server { Name, Selection, Server }
 import ./report
-import ./station
+import ./station { Station }
 
 // Prints the alarm limits for a product and a temperature band, from the server at LIMITS_URL.
 // With neither, it answers each line of standard input, which has to be PRODUCT BAND.
@@ -27,8 +27,8 @@ fn configured_server() -> Server {
   )
 }
 
-fn answer_once(server: Server, selection: Selection) -> u8 fails io.Error {
-  answer = station.answer(server, selection) catch e {
+fn answer_once(edit station: Station, selection: Selection) -> u8 fails io.Error {
+  answer = station.answer(selection) catch e {
     io.print_error(report.errors(e.messages()).trim_end())
     return if e is :refused(_) { exit_refused } else { exit_unavailable }
   }
@@ -38,11 +38,12 @@ fn answer_once(server: Server, selection: Selection) -> u8 fails io.Error {
 }
 
 fn run(server: Server, options: Options) -> u8 fails io.Error {
+  var station = Station.new(server)
   if (options.product, options.band) is (some(product), some(band)) {
-    return answer_once(server, Selection { product, band })
+    return answer_once(edit station, Selection { product, band })
   }
 
-  io.each_stdin_line(line => station.reply(server, line))
+  io.each_stdin_line(line => station.reply(line))
   0
 }
 

@@ -34,6 +34,7 @@ fn with_plant(scene: fn()) {
 }
 
 const widget_when_hot = """
+  set merged
   revision base r1
   revision product r1
   revision temperature r1

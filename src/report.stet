@@ -1,9 +1,10 @@
 // Words the merged limits, and the reasons that there may be none.
 import printf
+import ./cache { Served }
 import ./layers { BadLine, Layer, LineProblem, PerLayer }
 import ./limit_line { LineError, Number }
 import ./limits_server { KeepsChanging, Unavailable }
-import ./merge { Conflict, MergedSet }
+import ./merge { Conflict }
 
 // Ends each answer, so that a console can tell a whole one from one that was cut off.
 pub const end_line = "end\n"
@@ -15,10 +16,10 @@ fn line(text: Str) -> Text { "{printf.replace_control_chars(text)}\n" }
 
 fn number(value: Number) -> Text { value.text().without_trailing_zeros() }
 
-pub fn limits(revisions: PerLayer<Text>, set: MergedSet) -> Text {
-  var text = ""
+pub fn limits(revisions: PerLayer<Text>, served: Served) -> Text {
+  var text = line(if served.was_cached { "set cached" } else { "set merged" })
   for layer in Layer.all { text.add(line("revision {layer} {revisions.of(layer)}")) }
-  for tag, limit in set.limits {
+  for tag, limit in served.set.limits {
     text.add(
       line("limit {tag} {limit.unit} {number(limit.low)} {number(limit.high)} {limit.layer}")
     )

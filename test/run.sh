@@ -20,7 +20,7 @@ until "$PROGRAM" widget hot > out 2> err; do
   sleep 0.2
 done
 
-printf 'limit oven C 160 200 product\nlimit feed bar 1.5 3.5 temperature\nend\n' > expected
+printf 'set merged\nlimit oven C 160 200 product\nlimit feed bar 1.5 3.5 temperature\nend\n' > expected
 grep -v '^revision ' out | diff expected -
 
 code=0

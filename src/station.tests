@@ -1,0 +1,88 @@
+import client
+import fake_net
+import system
+import ./helpers { file_response, status_response, with_server }
+
+with fake_net, Http = client.new_pool(quiet: true), Stdout = system.FakeStdout.new()
+
+// The path is in a comment, so that no two files are the same.
+fn file_at(path: Str, revision: Str = "1", high: Int = 2) -> Text {
+  units = if path == "/base.limits" { "units: C" } else { "" }
+  file_response(
+    revision,
+    "# {path}\n{units}\n{path.trim_prefix("/").replace("/", ".")} C 1 {high}\n",
+  )
+}
+
+// Returns the answers that a new station prints for these requests.
+fn answers(requests: [Str], respond: fn(Int, Str) -> Text) -> List<Text> {
+  with_server(respond, server => {
+    var station = Station.new(server)
+    for request in requests {
+      station.reply(request) catch e { panic("{e}") }
+    }
+  })
+
+  Stdout.write_unbuffered.calls.map(call => call.args.data.utf8_lossy())
+}
+
+// Whether the server has sent this file since the last answer was printed.
+fn was_checked_in_this_request(file: Str) -> Bool {
+  request_start = Stdout.write_unbuffered.calls.last()?.start_index else -1
+  Http.send.calls.any(call => {
+    call.start_index > request_start
+      and call.result is some(:ok(:response(response)))
+      and response.status == 200
+      and response.url.ends_with(file)
+  })
+}
+
+test "all three revisions are checked in the same request before a cached set is served" {
+  printed =
+    answers(["widget hot", "gadget hot", "widget hot", "widget hot"], (_, path) => file_at(path))
+  expect printed.map(answer => answer.starts_with("set cached\n")) == [false, false, true, true]
+
+  expect before Stdout.write_unbuffered(answer) {
+    not answer.starts_with("set cached\n")
+      or ["/base.limits", "/products/widget.limits", "/temperature/hot.limits"].all(
+        was_checked_in_this_request
+      )
+  }
+}
+
+// A request makes six calls if nothing changes during it.
+const calls_per_request = 6
+
+test "a layer's new content is served at once, even if it comes during the request or has the old revision" {
+  changed_path = each("/base.limits", "/products/widget.limits", "/temperature/hot.limits")
+  changed_at = calls_per_request + each(0..=3)
+  revision = each("1", "2")
+  printed = answers(["widget hot", "widget hot"], (earlier, path) => {
+    if path == changed_path and earlier >= changed_at {
+      file_at(path, revision, high: 3)
+    } else {
+      file_at(path)
+    }
+  })
+
+  expect not printed[0].contains(" C 1 3 ")
+  expect printed[1].starts_with("set merged\n") and printed[1].count(" C 1 3 ") == 1
+}
+
+test "a new revision of the same content gets the cached set, under the new revision" {
+  printed = answers(["widget hot", "widget hot"], (earlier, path) => {
+    file_at(path, revision: if earlier < calls_per_request { "old" } else { "new" })
+  })
+
+  expect printed[1] == printed[0].replace("set merged", "set cached").replace(" old\n", " new\n")
+}
+
+test "a cached set isn't served if any check fails" {
+  failing_call = calls_per_request + each(0..calls_per_request)
+  printed = answers(["widget hot", "widget hot", "widget hot"], (earlier, path) => {
+    if earlier == failing_call { status_response(500) } else { file_at(path) }
+  })
+
+  expect printed[1].lines() is [error, "end"] and error.starts_with("error: can't fetch")
+  expect printed[2].starts_with("set cached\n")
+}
