@@ -172,3 +172,93 @@ test "a request is answered while the input is still open, from the files as the
     expect console.wait_for_exit(1s) == 0
   })
 }
+
+// ## A model of the spec
+// There are few tags, units and numbers, so that the layers often overlap and conflict, and a file
+// often goes back to what it was before.
+
+type ModelTag = a | b | c
+type ModelNumber = Int where -1 <= it <= 1
+type ModelProduct = widget | gadget
+type ModelBand = hot | cold
+type ModelFile = base | product(ModelProduct) | temperature(ModelBand)
+type ModelPair = ordered(ModelNumber) | any_two(ModelNumber, ModelNumber) | in_bar(ModelNumber)
+data ModelLine { unit: Text, low: Int, high: Int }
+
+type Action = set(ModelFile, ModelTag, ModelPair) | empty(ModelFile) | ask(ModelProduct, ModelBand)
+type Actions = List<Action> where it.size <= 24
+type ModelFiles = Map<ModelFile, Map<ModelTag, ModelLine>>
+
+fn model_line(pair: ModelPair) -> ModelLine {
+  match pair {
+    :ordered(low) => ModelLine { unit: "C", low, high: low + 10 }
+    :any_two(low, high) => ModelLine { unit: "C", low, high }
+    :in_bar(low) => ModelLine { unit: "bar", low, high: low + 10 }
+  }
+}
+
+fn publish_model(file: ModelFile, lines: Map<ModelTag, ModelLine>) {
+  text = lines.map((tag, line) => "{tag} {line.unit} {line.low} {line.high}\n").join("")
+  match file {
+    :base => Peers.publish("base", "units: C bar\n{text}")
+    :product(product) => Peers.publish("products/{product}", text)
+    :temperature(band) => Peers.publish("temperature/{band}", text)
+  }
+}
+
+fn check_answer(answer: Str, files: ModelFiles, product: ModelProduct, band: ModelBand) {
+  by_precedence: List<(Str, ModelFile)> = [
+    ("temperature", :temperature(band)),
+    ("product", :product(product)),
+    ("base", :base),
+  ]
+  var limits = List<Text>(), in_conflict = Set<Text>()
+  for tag in ModelTag.all {
+    defined =
+      by_precedence.filter_map(((layer, file)) => files[file].get(tag).map(line => (layer, line)))
+    (layer, winner) = defined.first() else continue
+    limits.push("limit {tag} {winner.unit} {winner.low} {winner.high} {layer}")
+    if winner.low > winner.high or defined.any(((_, line)) => line.unit != winner.unit) {
+      in_conflict.add("{tag}:")
+    }
+  }
+
+  served = answer.lines().filter(line => line.starts_with("limit ")).map(line => Text(line))
+  named = answer.lines()
+    .filter_map(line => line.strip_prefix("error: ")?.words().first().map(word => Text(word)))
+  expect Set.of(named) == in_conflict
+  expect served.sorted() == if in_conflict.is_empty() { limits } else { [] }
+}
+
+test "a console's answers match a model that has no cache" (actions: Actions) {
+  with_plant(() => {
+    var files = Map<ModelFile, Map<ModelTag, ModelLine>>()
+    for file in [
+      ModelFile.base,
+      :product(:widget),
+      :product(:gadget),
+      :temperature(:hot),
+      :temperature(:cold),
+    ] {
+      files[file] = Map()
+      publish_model(file, files[file])
+    }
+
+    console = start_command("")
+    for action in actions {
+      match action {
+        :set(file, tag, pair) => {
+          files[file][tag] = model_line(pair)
+          publish_model(file, files[file])
+        }
+        :empty(file) => {
+          files[file] = Map()
+          publish_model(file, files[file])
+        }
+        :ask(product, band) => check_answer(ask(console, "{product} {band}"), files, product, band)
+      }
+    }
+
+    check_answer(ask(console, "widget hot"), files, :widget, :hot)
+  })
+}
