@@ -7,7 +7,7 @@ import ./merge { MergedSet, Refusal }
 // A station switches among a few products and bands. A set weighs as much as its three files, and
 // the largest that can be fetched fits.
 const max_sets = 64
-const max_file_bytes = 64 << 20
+const max_total_bytes = 64 << 20
 
 type Hashes = PerLayer<[u8; 32]>
 
@@ -17,7 +17,7 @@ pub type Cache { sets: lru.Lru<Hashes, MergedSet> }
 pub data Served { set: MergedSet, was_cached: Bool }
 
 pub fn Cache.new() -> Cache {
-  Cache { sets: lru.Lru.new(max_entries: max_sets, max_weight: max_file_bytes) }
+  Cache { sets: lru.Lru.new(max_entries: max_sets, max_weight: max_total_bytes) }
 }
 
 fn hashes_of(contents: PerLayer<List<u8>>) -> Hashes {

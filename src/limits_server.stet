@@ -11,13 +11,16 @@ pub data Selection { product: Name, band: Name }
 // What the server had for one selection.
 pub data Snapshot { revisions: PerLayer<Text>, contents: PerLayer<List<u8>> }
 
-pub type FetchProblem = no_response(Text) | status(u16) | no_length | no_revision
+pub type FetchProblem = no_response(Text) | status(u16) | too_large | no_length | no_revision
 pub data Unavailable { layer: Layer, problem: FetchProblem }
 
 // `layer` differed between the last two readings.
 pub data KeepsChanging { layer: Layer }
 
 const max_readings = 4
+
+// This keeps a wrong file from filling a station's memory. It has room for a million tags.
+pub const max_file_mib = 16
 
 pub type Server { api: web.Client }
 
@@ -40,13 +43,14 @@ fn Server.fetch(self, layer: Layer, selection: Selection) -> File fails Unavaila
   }
 
   // The header keeps a proxy from answering with a copy that it hasn't checked.
-  call = web.Request { headers: [("cache-control", "no-cache")] }
+  call = web.Request { headers: [("cache-control", "no-cache")], max_body: max_file_mib << 20 }
   sent = match layer {
     :base => @api.send("/base.limits", call)
     :product => @api.send("/products/{selection.product}.limits", call)
     :temperature => @api.send("/temperature/{selection.band}.limits", call)
   }
 
+  if sent is :too_large(200, :body) { fail Unavailable { layer, problem: :too_large } }
   :response(response) = sent else fail Unavailable { layer, problem: :no_response(sent.describe()) }
   if response.status != 200 {
     fail Unavailable { layer, problem: :status(response.status) }

@@ -76,6 +76,7 @@ pub fn unavailable(failure: Unavailable) -> Text {
   reason = match failure.problem {
     :no_response(description) => description
     :status(status) => "the server responded with status {status}"
+    :too_large => "the file is larger than {limits_server.max_file_mib} MiB"
     :no_length => "the response has no length, so it may have been cut short"
     :no_revision => "the response has no ETag or Last-Modified to give its revision"
   }

@@ -86,3 +86,13 @@ test "a cached set isn't served if any check fails" {
   expect printed[1].lines() is [error, "end"] and error.starts_with("error: can't fetch")
   expect printed[2].starts_with("set cached\n")
 }
+
+test "a cached set isn't served while a layer's revision keeps changing" {
+  printed = answers(["widget hot", "widget hot"], (earlier, path) => {
+    is_changing = earlier >= calls_per_request and path == "/temperature/hot.limits"
+    file_at(path, revision: if is_changing { "r{earlier}" } else { "1" })
+  })
+
+  expect printed[1]
+    == "error: the temperature layer kept changing while it was being read, so ask again\nend\n"
+}

@@ -1,0 +1,66 @@
+#!/usr/bin/env python3
+"""Runs the built program, $PROGRAM, on three layers of the largest size that it fetches."""
+import http.server
+import os
+import subprocess
+import threading
+
+MAX_FILE_BYTES = 16 << 20
+
+
+def full_file(head, tags, high):
+    text = head + "".join(f"t{tag:06} C 1 {high}\n" for tag in tags)
+    return text.ljust(MAX_FILE_BYTES, "#").encode()
+
+
+# Each layer overrides half of the tags of the one below it.
+TAGS = 1_000_000
+FILES = {
+    "/base.limits": full_file("units: C\n", range(TAGS), 900),
+    "/products/big.limits": full_file("", range(TAGS // 2), 800),
+    "/temperature/hot.limits": full_file("", range(TAGS // 4), 700),
+    "/products/too-big.limits": b"#" * (MAX_FILE_BYTES + 1),
+}
+
+
+class Handler(http.server.BaseHTTPRequestHandler):
+    def do_GET(self):
+        body = FILES[self.path]
+        self.send_response(200)
+        self.send_header("ETag", '"1"')
+        self.send_header("Content-Length", str(len(body)))
+        self.end_headers()
+        try:
+            self.wfile.write(body)
+        except ConnectionError:
+            pass  # The program hangs up on a file that's too large.
+
+    def log_message(self, *_):
+        pass
+
+
+server = http.server.ThreadingHTTPServer(("127.0.0.1", int(os.environ["PORT"])), Handler)
+threading.Thread(target=server.serve_forever, daemon=True).start()
+
+run = subprocess.run(
+    [os.environ["PROGRAM"]],
+    input="big hot\ntoo-big hot\nbig hot\n",
+    env={**os.environ, "LIMITS_URL": os.environ["URL"]},
+    capture_output=True,
+    text=True,
+    timeout=120,
+    check=True,
+)
+first, too_big, again, rest = run.stdout.split("end\n")
+
+
+def winner(tag):
+    return "700 temperature" if tag < TAGS // 4 else "800 product" if tag < TAGS // 2 else "900 base"
+
+
+expected = "".join(f'revision {layer} "1"\n' for layer in ["base", "product", "temperature"])
+expected += "".join(f"limit t{tag:06} C 1 {winner(tag)}\n" for tag in range(TAGS))
+assert first == "set merged\n" + expected, first[:500]
+assert too_big == "error: can't fetch the product layer: the file is larger than 16 MiB\n"
+assert again == "set cached\n" + expected, again[:500]
+assert rest == "" and run.stderr == "", run.stderr
