@@ -13,3 +13,16 @@
 3. I never get a pair whose low is above its high. The refusal names the layer that set each end.
 4. A limit line is a tag, a declared unit and two decimal numbers. Anything else is refused, and never skipped or guessed at.
 5. If a layer is missing, cut short or changing, I get an error, and not limits from the other layers or from earlier.
+
+## Other rules
+- A tag, a product or a band is ASCII letters, digits, `.`, `_` and `-`, and begins with a letter or a digit. A unit is any word. Letter case matters in all of them.
+- A number is digits, with an optional sign and an optional point that has digits on both sides. One that needs more than 9 decimal places, or is beyond ±9,223,372,036.854775807, is refused and never rounded. It's printed without trailing zeros.
+- A file is UTF-8, of at most 16 MiB, and its lines end with LF or CR LF. A comment can't follow a limit on its line.
+- A tag can't be set twice in one file. A product or a band may add a tag that the base doesn't have.
+- A product or a band with no overrides still needs a file, which may be empty. A missing one is an error, so that a misspelled product doesn't get the base limits.
+- Low may equal high. A pair whose low is above its high is no error if a more specific layer overrides it.
+- A refusal names the first bad line, or if there's none, every conflict.
+- Limits are printed in the order that their tags first appear, from the base up. Control characters from the server are replaced.
+- A file counts only with status 200 and a length or chunks. Redirects aren't followed.
+- A call that's lost, takes over 5 s or finds the server busy is tried up to three times. If four readings have no two in a row that agree, the request fails.
+- The cache holds up to 64 sets, from up to 64 MiB of files, and drops the one that was used longest ago.

@@ -1,0 +1,1 @@
+oven.temp C 210 190

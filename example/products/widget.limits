@@ -1,0 +1,2 @@
+oven.temp C 160 200
+coolant.temp C 4 14

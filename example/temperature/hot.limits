@@ -1,0 +1,1 @@
+coolant.temp C 2 12.5
