@@ -3,7 +3,7 @@
 `limits` fetches a machine's base, product and temperature limit files over HTTP, and merges them so that the most specific layer wins. It prints each limit with its layer, or an error that names the conflicting entries.
 
 ## Running it
-`stet build -o tmp/limits` builds it. Any static file server will do for the layers. To try the files in example/, leave `python3 -m http.server 8000 --bind 127.0.0.1 --directory example` running:
+`stet build -o tmp/limits` builds it, along with a TLS helper that has to stay in the same folder. Any static file server will do for the layers. To try the files in example/, leave `python3 -m http.server 8000 --bind 127.0.0.1 --directory example` running:
 
     $ export LIMITS_URL=http://127.0.0.1:8000
     $ tmp/limits widget hot
