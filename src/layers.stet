@@ -28,55 +28,61 @@ pub type LineProblem =
 
 pub data BadLine { layer: Layer, line_number: Int, problem: LineProblem }
 
-// A line that's neither blank nor a comment.
-data Line { number: Int, fields: List<Str> }
+// The lines stay as bytes, so that one which isn't UTF-8 is only refused when its turn comes.
+fn split_lines(file: [u8]) -> List<[u8]> { (file.strip_prefix("\u{feff}") else file).lines() }
 
-fn significant_lines(layer: Layer, contents: [u8]) -> List<Line> {
-  text = contents.utf8() else {
-    index = contents.split('\n').list().find_where(line => line.utf8() is none)
-      else panic("a file that isn't UTF-8 has a line that isn't")
-    fail BadLine { layer, line_number: index + 1, problem: :not_utf8 }
+// Returns none for a blank line or a comment.
+fn read_fields(layer: Layer, line_number: Int, line: [u8]) -> List<Str>? fails BadLine {
+  text = line.utf8() else fail BadLine { layer, line_number, problem: :not_utf8 }
+
+  // An editor may show what follows a lone CR as a new line, which a comment would then hide.
+  if text.has('\r') {
+    fail BadLine { layer, line_number, problem: :stray_carriage_return }
   }
 
-  var lines = List<Line>()
-  for index, line in text.lines() {
-    // An editor may show what follows a lone CR as a new line, which a comment would then hide.
-    if line.has('\r') {
-      fail BadLine { layer, line_number: index + 1, problem: :stray_carriage_return }
+  if text.is_blank() or text.trim_start().starts_with("#") { return none }
+  text.words().list()
+}
+
+// The base file's line such as `units: C bar rpm`.
+data Declaration { units: Set<Text>, line_number: Size }
+
+fn read_declaration(lines: [[u8]]) -> Declaration fails BadLine {
+  for index, line in lines {
+    line_number = index + 1
+    fields = read_fields(:base, line_number, line) else continue
+    if fields is not ["units:", _, ..] {
+      fail BadLine { layer: :base, line_number, problem: :units_expected }
     }
 
-    if line.is_blank() or line.trim_start().starts_with("#") { continue }
-    lines.push(Line { number: index + 1, fields: line.words().list() })
+    return Declaration { units: Set.of(fields[1..].map(unit => Text(unit))), line_number }
   }
 
-  lines
+  fail BadLine { layer: :base, line_number: 1, problem: :units_expected }
 }
 
-// Reads a line such as `units: C bar rpm`.
-fn read_units(line: Line) -> Set<Text> {
-  if line.fields is not ["units:", _, ..] {
-    fail BadLine { layer: :base, line_number: line.number, problem: :units_expected }
-  }
-
-  Set.of(line.fields[1..].map(unit => Text(unit)))
-}
-
-fn read_limits(layer: Layer, lines: [Line], units: Set<Text>) -> LimitsByTag {
+// Reads the lines from index `start` on.
+fn read_limits(layer: Layer, lines: [[u8]], start: Size, units: Set<Text>) -> LimitsByTag {
   // No line is skipped, and none replaces another.
-  claim if succeeds { result.size == lines.size }
+  claim if succeeds {
+    result.size == range_list(start, lines.size)
+      .count(index => read_fields(layer, index + 1, lines[index]) returns some(_))
+  }
+
   claim if succeeds {
     every _, limit in result { limit.layer == layer and units.has(limit.unit) }
   }
 
   var limits = Map<Text, Limit>()
-  for line in lines {
-    parsed = limit_line.parse(line.fields, units) catch e {
-      fail BadLine { layer, line_number: line.number, problem: :bad_limit(e) }
+  for index in start..lines.size {
+    line_number = index + 1
+    fields = read_fields(layer, line_number, lines[index]) else continue
+    parsed = limit_line.parse(fields, units) catch e {
+      fail BadLine { layer, line_number, problem: :bad_limit(e) }
     }
 
     if limits.get(parsed.tag) is some(first) {
-      problem = LineProblem.repeated_tag(parsed.tag, first.line_number)
-      fail BadLine { layer, line_number: line.number, problem }
+      fail BadLine { layer, line_number, problem: :repeated_tag(parsed.tag, first.line_number) }
     }
 
     limits[parsed.tag] = Limit {
@@ -84,7 +90,7 @@ fn read_limits(layer: Layer, lines: [Line], units: Set<Text>) -> LimitsByTag {
       low: parsed.low,
       high: parsed.high,
       layer,
-      line_number: line.number,
+      line_number,
     }
   }
 
@@ -105,18 +111,13 @@ pub fn parse(contents: PerLayer<List<u8>>) -> PerLayer<LimitsByTag> fails BadLin
     every _, limit in result.temperature { limit.layer == :temperature }
   }
 
-  base_lines = significant_lines(:base, contents.base)
-  declaration = base_lines.first()
-    else fail BadLine { layer: :base, line_number: 1, problem: :units_expected }
-  units = read_units(declaration)
+  base_lines = split_lines(contents.base)
+  declaration = read_declaration(base_lines)
+  units = declaration.units
 
   PerLayer {
-    base: read_limits(:base, base_lines[1..], units),
-    product: read_limits(:product, significant_lines(:product, contents.product), units),
-    temperature: read_limits(
-      :temperature,
-      significant_lines(:temperature, contents.temperature),
-      units,
-    ),
+    base: read_limits(:base, base_lines, declaration.line_number, units),
+    product: read_limits(:product, split_lines(contents.product), 0, units),
+    temperature: read_limits(:temperature, split_lines(contents.temperature), 0, units),
   }
 }

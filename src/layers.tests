@@ -65,3 +65,18 @@ test "any bytes are either read or refused at one of their lines" (contents: Lis
     expect e.layer == :product and 1 <= e.line_number <= contents.count(byte => byte == '\n') + 1
   }
 }
+
+test "the first bad line is named, whatever is wrong with a later one" {
+  later: List<u8> = each(concat(["# a\rb"]), concat(["# in ", [0xb0], "C"]))
+  expect parse(files(concat(["oven C 1 2\n", later]))) fails BadLine {
+    layer: :base,
+    line_number: 1,
+    problem: :units_expected,
+  }
+
+  expect parse(files("units: C", concat(["oven F 1 2\n", later]))) fails BadLine {
+    layer: :product,
+    line_number: 1,
+    problem: :bad_limit(:undeclared_unit("F")),
+  }
+}
