@@ -16,8 +16,30 @@ pub type LineError =
 pub const name_rule =
   "has to be letters, digits, '.', '_' and '-', and begin with a letter or a digit"
 
+pub spec fn spells_name(word: [u8]) -> Bool {
+  word.size > 0 and every at, byte in word {
+    byte is 'a'..='z' | 'A'..='Z' | '0'..='9' or (at > 0 and byte is '.' | '_' | '-')
+  }
+}
+
+spec fn spells_digits(word: [u8]) -> Bool {
+  word.size > 0 and every byte in word { byte is '0'..='9' }
+}
+
+spec fn spells_unsigned(word: [u8]) -> Bool {
+  spells_digits(word) or any at, byte in word {
+    byte == '.' and spells_digits(word[..at]) and spells_digits(word[at + 1..])
+  }
+}
+
+pub spec fn spells_decimal(word: [u8]) -> Bool {
+  spells_unsigned(if word.size > 0 and word[0] is '+' | '-' { word[1..] } else { word })
+}
+
 // The rule for a tag, and for the name of a product or a band.
 pub fn is_name(word: Str) -> Bool {
+  claim result == spells_name(word)
+
   first = word.get(0) else return false
   (first.is_letter() or first.is_digit())
     and word.bytes.all(byte => byte.is_letter() or byte.is_digit() or byte is '.' | '_' | '-')
@@ -29,6 +51,8 @@ fn is_digits(text: Str) -> Bool {
 
 // This is stricter than `Number.read`, which also takes `1e3`, `.5` and `5.`.
 fn is_decimal(word: Str) -> Bool {
+  claim result == spells_decimal(word)
+
   unsigned = word.strip_prefix("-") else word.strip_prefix("+") else word
   (whole, fraction) = unsigned.cut('.')
   is_digits(whole) and if fraction is some(digits) { is_digits(digits) } else { true }
@@ -43,11 +67,11 @@ pub fn parse(fields: [Str], units: Set<Text>) -> LimitLine {
   // A line is accepted exactly when it's a tag, a declared unit and two decimal numbers that fit.
   claim succeeds
     == (fields.size == 4
-      and is_name(fields[0])
+      and spells_name(fields[0])
       and units.has(fields[1])
-      and is_decimal(fields[2])
+      and spells_decimal(fields[2])
       and Number.read(fields[2]) is not none
-      and is_decimal(fields[3])
+      and spells_decimal(fields[3])
       and Number.read(fields[3]) is not none)
 
   // It's taken as it was written.

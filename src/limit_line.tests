@@ -32,6 +32,8 @@ test "a number that doesn't fit is refused, and never rounded" {
   expect read_number("0.000000001") == Number.units(1)
   expect read_number("1.50000000000000000000") == 1.5
   expect read_number("9223372036.854775807") == Number.units(Int.max_value())
+  expect read_number("-9223372036.854775808") == Number.units(Int.min_value())
+  expect read_number("-9223372036.854775809") fails LineError.does_not_fit(_)
   expect read_number("0.0000000001") fails LineError.does_not_fit(_)
   expect read_number("9223372036.854775808") fails LineError.does_not_fit(_)
 }
