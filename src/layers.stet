@@ -28,11 +28,104 @@ pub type LineProblem =
 
 pub data BadLine { layer: Layer, line_number: Int, problem: LineProblem }
 
+// ## What the files mean
+// The claims below hold the code to these definitions, which share none of it.
+
+spec fn lines_of(file: [u8]) -> [[u8]] {
+  (if file.starts_with("\u{feff}") { file[3..] } else { file }).line_list()
+}
+
+spec fn is_text(line: [u8]) -> Bool { is_utf8(line) and not line.has('\r') }
+
+spec fn is_blank(line: [u8]) -> Bool {
+  every code in utf8_chars(line) { is_blank_char(code) }
+}
+
+spec fn is_comment(line: [u8]) -> Bool {
+  line.find_where(byte => byte is not ' ' | '\t' | '\n' | '\r' | 0x0c) is some(at)
+    and line[at] == '#'
+}
+
+spec fn is_skipped(line: [u8]) -> Bool { is_text(line) and (is_blank(line) or is_comment(line)) }
+
+spec fn declares_units(line: [u8]) -> Bool {
+  is_text(line) and line.word_list().size >= 2 and line.word_list()[0] == "units:"
+}
+
+spec fn is_limit_line(line: [u8], units: Set<Text>) -> Bool {
+  is_text(line) and not is_skipped(line) and limit_line.is_valid(line.word_list(), units)
+}
+
+spec fn tag_of(line: [u8]) -> [u8] { line.word_list().first() else [] }
+
+// Whether the line says just this: the tag, the unit, then the low and then the high.
+spec fn says(line: [u8], tag: Text, limit: Limit) -> Bool {
+  words = line.word_list()
+  words.size == 4
+    and words[0] == tag
+    and words[1] == limit.unit
+    and limit_line.number_in(words[2]) == limit.low
+    and limit_line.number_in(words[3]) == limit.high
+}
+
+// Whether `limits` is exactly what the lines from index `start` on say.
+spec fn is_reading_of(
+  limits: LimitsByTag,
+  layer: Layer,
+  lines: [[u8]],
+  start: Int,
+  units: Set<Text>,
+) -> Bool {
+  (every tag, limit in limits {
+    limit.layer == layer
+      and 0 <= start < limit.line_number <= lines.size
+      and is_limit_line(lines[limit.line_number - 1], units)
+      and says(lines[limit.line_number - 1], tag, limit)
+  })
+    and every index in max(start, 0)..lines.size {
+      is_skipped(lines[index]) or any _, limit in limits { limit.line_number == index + 1 }
+    }
+}
+
+// Whether the line at `index` is neither skipped nor a limit, or sets a tag for the second time.
+spec fn is_bad(lines: [[u8]], index: Int, start: Int, units: Set<Text>) -> Bool {
+  0 <= start <= index < lines.size
+    and not is_skipped(lines[index])
+    and (not is_limit_line(lines[index], units) or any earlier in start..index {
+      not is_skipped(lines[earlier]) and tag_of(lines[earlier]) == tag_of(lines[index])
+    })
+}
+
+spec fn has_no_bad_line(lines: [[u8]], start: Int, units: Set<Text>) -> Bool {
+  every index in start..lines.size { not is_bad(lines, index, start, units) }
+}
+
+spec fn is_first_bad(lines: [[u8]], index: Int, start: Int, units: Set<Text>) -> Bool {
+  is_bad(lines, index, start, units)
+    and every earlier in start..index { not is_bad(lines, earlier, start, units) }
+}
+
+// The index of the first line that may be a limit. In the base file, the declaration comes before.
+spec fn start_of(layer: Layer, declared: Declaration) -> Int {
+  if layer == :base { declared.line_number } else { 0 }
+}
+
+// ## Reading them
+
 // The lines stay as bytes, so that one which isn't UTF-8 is only refused when its turn comes.
-fn split_lines(file: [u8]) -> List<[u8]> { (file.strip_prefix("\u{feff}") else file).lines() }
+fn split_lines(file: [u8]) -> List<[u8]> {
+  claim result == lines_of(file)
+
+  (file.strip_prefix("\u{feff}") else file).lines()
+}
 
 // Returns none for a blank line or a comment.
 fn read_fields(layer: Layer, line_number: Int, line: [u8]) -> List<Str>? fails BadLine {
+  claim succeeds == is_text(line)
+  claim if succeeds { (result is none) == is_skipped(line) }
+  claim if succeeds and result is some(fields) { fields == line.word_list() }
+  claim if fails BadLine(bad) { bad.layer == layer and bad.line_number == line_number }
+
   text = line.utf8() else fail BadLine { layer, line_number, problem: :not_utf8 }
 
   // An editor may show what follows a lone CR as a new line, which a comment would then hide.
@@ -48,6 +141,19 @@ fn read_fields(layer: Layer, line_number: Int, line: [u8]) -> List<Str>? fails B
 data Declaration { units: Set<Text>, line_number: Size }
 
 fn read_declaration(lines: [[u8]]) -> Declaration fails BadLine {
+  // The declaration is the first line that isn't skipped, and the units are its other words.
+  claim if lines.find_where(line => not is_skipped(line)) is some(index) {
+    if declares_units(lines[index]) {
+      succeeds and result.line_number == index + 1 and every unit: Text {
+        result.units.has(unit) == lines[index].word_list()[1..].has(unit)
+      }
+    } else {
+      fails BadLine(bad) and bad.layer == :base and bad.line_number == index + 1
+    }
+  } else {
+    fails BadLine { layer: :base, line_number: 1, problem: :units_expected }
+  }
+
   for index, line in lines {
     line_number = index + 1
     fields = read_fields(:base, line_number, line) else continue
@@ -63,14 +169,10 @@ fn read_declaration(lines: [[u8]]) -> Declaration fails BadLine {
 
 // Reads the lines from index `start` on.
 fn read_limits(layer: Layer, lines: [[u8]], start: Size, units: Set<Text>) -> LimitsByTag {
-  // No line is skipped, and none replaces another.
-  claim if succeeds {
-    result.size == range_list(start, lines.size)
-      .count(index => read_fields(layer, index + 1, lines[index]) returns some(_))
-  }
-
-  claim if succeeds {
-    every _, limit in result { limit.layer == layer and units.has(limit.unit) }
+  claim if succeeds { is_reading_of(result, layer, lines, start, units) }
+  claim if succeeds { has_no_bad_line(lines, start, units) }
+  claim if fails BadLine(bad) {
+    bad.layer == layer and is_first_bad(lines, bad.line_number - 1, start, units)
   }
 
   var limits = Map<Text, Limit>()
@@ -99,16 +201,26 @@ fn read_limits(layer: Layer, lines: [[u8]], start: Size, units: Set<Text>) -> Li
 
 // The base file begins by declaring the units that all three files may use.
 pub fn parse(contents: PerLayer<List<u8>>) -> PerLayer<LimitsByTag> fails BadLine {
+  // Each layer's limits are just what its own file's lines say.
   claim if succeeds {
-    every _, limit in result.base { limit.layer == :base }
+    read_declaration(split_lines(contents.base)) returns declared and every layer: Layer {
+      lines = lines_of(contents.of(layer))
+      is_reading_of(result.of(layer), layer, lines, start_of(layer, declared), declared.units)
+    }
   }
 
-  claim if succeeds {
-    every _, limit in result.product { limit.layer == :product }
-  }
-
-  claim if succeeds {
-    every _, limit in result.temperature { limit.layer == :temperature }
+  // Files are only refused for their first bad line, from the base up.
+  claim if read_declaration(split_lines(contents.base)) fails problem { fails problem }
+  claim if fails BadLine(bad) and read_declaration(split_lines(contents.base)) returns declared {
+    every layer: Layer {
+      lines = lines_of(contents.of(layer))
+      start = start_of(layer, declared)
+      if layer == bad.layer {
+        is_first_bad(lines, bad.line_number - 1, start, declared.units)
+      } else {
+        Int(layer) > Int(bad.layer) or has_no_bad_line(lines, start, declared.units)
+      }
+    }
   }
 
   base_lines = split_lines(contents.base)

@@ -63,23 +63,29 @@ fn read_number(word: Str) -> Number {
   Number.read(word) else fail LineError.does_not_fit(word)
 }
 
+// The number that a field spells, if it's a decimal number that fits.
+pub spec fn number_in(word: [u8]) -> Number? {
+  if spells_decimal(word) and word.utf8() is some(text) { Number.read(text) } else { none }
+}
+
+// A tag, a declared unit and two decimal numbers that fit.
+pub spec fn is_valid(fields: [[u8]], units: Set<Text>) -> Bool {
+  fields.size == 4
+    and spells_name(fields[0])
+    and (any unit in units { unit == fields[1] })
+    and number_in(fields[2]) is not none
+    and number_in(fields[3]) is not none
+}
+
 pub fn parse(fields: [Str], units: Set<Text>) -> LimitLine {
-  // A line is accepted exactly when it's a tag, a declared unit and two decimal numbers that fit.
-  claim succeeds
-    == (fields.size == 4
-      and spells_name(fields[0])
-      and units.has(fields[1])
-      and spells_decimal(fields[2])
-      and Number.read(fields[2]) is not none
-      and spells_decimal(fields[3])
-      and Number.read(fields[3]) is not none)
+  claim succeeds == is_valid(fields, units)
 
   // It's taken as it was written.
   claim if succeeds {
     result.tag == fields[0]
       and result.unit == fields[1]
-      and Number.read(fields[2]) == result.low
-      and Number.read(fields[3]) == result.high
+      and number_in(fields[2]) == result.low
+      and number_in(fields[3]) == result.high
   }
 
   [tag, unit, low, high] = fields else fail LineError.field_count(fields.size)
