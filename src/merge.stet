@@ -27,6 +27,22 @@ spec fn is_in_conflict(layers: PerLayer<LimitsByTag>, tag: Text) -> Bool {
       or has_other_unit(layers.product, tag, winner.unit))
 }
 
+// Whether the layers really have this conflict, between the very limits that it names.
+spec fn has_conflict(layers: PerLayer<LimitsByTag>, conflict: Conflict) -> Bool {
+  match conflict {
+    :low_above_high(tag, limit) => most_specific(layers, tag) == limit and limit.low > limit.high
+    :different_units(tag, overridden, winner) => most_specific(layers, tag) == winner
+      and (layers.base.get(tag) == overridden or layers.product.get(tag) == overridden)
+      and overridden.unit != winner.unit
+  }
+}
+
+spec fn tag_of(conflict: Conflict) -> Text {
+  match conflict {
+    :low_above_high(tag, _) | :different_units(tag, _, _) => tag
+  }
+}
+
 fn override(edit limits: LimitsByTag, overrides: LimitsByTag) {
   claim every tag: Text {
     limits.get(tag) == (overrides.get(tag) else (old limits).get(tag))
@@ -36,8 +52,21 @@ fn override(edit limits: LimitsByTag, overrides: LimitsByTag) {
 }
 
 fn find_conflicts(layers: PerLayer<LimitsByTag>, winners: LimitsByTag) -> List<Conflict> {
+  proved require every tag: Text { winners.get(tag) == most_specific(layers, tag) }
+  claim every conflict in result { has_conflict(layers, conflict) }
+  claim every conflict: Conflict { not has_conflict(layers, conflict) or result.has(conflict) }
+  claim result.is_empty() == every tag: Text { not is_in_conflict(layers, tag) }
+
   var conflicts = List<Conflict>()
   for tag, winner in winners {
+    invariant every conflict in conflicts { has_conflict(layers, conflict) }
+    invariant every conflict: Conflict {
+      not has_conflict(layers, conflict) or _rest.has(tag_of(conflict)) or conflicts.has(conflict)
+    }
+
+    invariant conflicts.is_empty()
+      == every done: Text { _rest.has(done) or not is_in_conflict(layers, done) }
+
     if winner.low > winner.high { conflicts.push(:low_above_high(tag, winner)) }
     if layers.base.get(tag) is some(overridden) and overridden.unit != winner.unit {
       conflicts.push(:different_units(tag, overridden, winner))
@@ -57,6 +86,13 @@ pub fn merge(layers: PerLayer<LimitsByTag>) -> MergedSet fails Refusal {
   }
 
   claim fails == any tag: Text { is_in_conflict(layers, tag) }
+
+  // A refusal lists every conflict, and no other.
+  claim if fails Refusal(refusal) {
+    every conflict: Conflict {
+      refusal.conflicts.has(conflict) == has_conflict(layers, conflict)
+    }
+  }
 
   // An override never leaves a tag without an alarm, and never changes what its numbers measure.
   claim if succeeds {
