@@ -49,10 +49,10 @@ Proved:
 - A line's fields are accepted exactly when they're a tag, a declared unit and two decimal numbers that fit. That includes how a tag and a number may be spelled.
 - Each layer's limits are just what the lines of its own file say, and only blank lines and comments are skipped. Files are refused exactly when the units aren't declared or a line is bad, and the refusal is for the first such line.
 - An answer's set was either merged from files that were fetched in that same request, or stored under all three of those files' SHA-256 hashes. A set is only stored under the hashes of the files that it was merged from.
-- Those files are the request's last reading, and each came in a 200 response whose end was marked.
+- Those files are the request's last reading, and the reading before it found the same revisions and contents. Each came in a 200 response whose end was marked, to a request for its own layer's path, and has that response's revision.
 
 Only tested:
-- That each layer is fetched from the right path, that its revision is read correctly, and that the last two readings agree. The tests change a layer, or fail a call, partway through a request.
+- How the three paths are spelled. The tests also change a layer, or fail a call, partway through a request.
 - The printed text, including which entries and layers a refusal names, and the exit codes. Whole sessions are compared with a model that has no cache.
 - That the cache does get reused, and which set it drops.
 - Three files of the largest size, with a million tags, which take about a second and 400 MB.

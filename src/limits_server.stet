@@ -31,24 +31,53 @@ pub fn at(url: Url) -> Server {
 
 data File { revision: Text, contents: List<u8> }
 
+// The prover can't see how a Url's holes are filled in, so this is left to tests.
+fn path_of(layer: Layer, selection: Selection) -> Url {
+  match layer {
+    :base => "/base.limits"
+    :product => "/products/{selection.product}.limits"
+    :temperature => "/temperature/{selection.band}.limits"
+  }
+}
+
+spec fn stated_revision(response: web.Response) -> Str? {
+  if response.header("etag") is some(etag) and not etag.is_blank() { return etag }
+  if response.header("last-modified") is some(date) and not date.is_blank() { return date }
+  none
+}
+
 // This never asks for a 304. Many servers make a revision from a file's size and its time in whole
 // seconds, so only the content shows for certain that the file is the same.
 fn Server.fetch(self, layer: Layer, selection: Selection) -> File fails Unavailable {
-  // A file is only taken from a 200 response whose end was marked.
-  claim if succeeds {
-    last web.Client.send returned :response(response)
+  // It asks once, for the whole of this layer's own file, and for no proxy's unchecked copy.
+  claim web.Client.send.calls.size == 1
+  claim before web.Client.send(api, path, request) {
+    identical(api, @api)
+      and path == path_of(layer, selection)
+      and request.method == "GET"
+      and request.headers == [("cache-control", "no-cache")]
+      and request.max_redirects == 0
+      and not (request.truncate_body or request.status_only)
+  }
+
+  // A file is taken exactly when the response is a 200 with a marked end and a revision.
+  claim succeeds
+    == (last web.Client.send returned :response(response)
       and response.status == 200
       and not response.maybe_truncated
+      and stated_revision(response) is not none)
+
+  claim if succeeds {
+    last web.Client.send returned :response(response)
       and response.body == result.contents
+      and stated_revision(response) == result.revision
   }
+
+  claim if fails Unavailable(failure) { failure.layer == layer }
 
   // The header keeps a proxy from answering with a copy that it hasn't checked.
   call = web.Request { headers: [("cache-control", "no-cache")], max_body: max_file_mib << 20 }
-  sent = match layer {
-    :base => @api.send("/base.limits", call)
-    :product => @api.send("/products/{selection.product}.limits", call)
-    :temperature => @api.send("/temperature/{selection.band}.limits", call)
-  }
+  sent = @api.send(path_of(layer, selection), call)
 
   if sent is :too_large(200, :body) { fail Unavailable { layer, problem: :too_large } }
   :response(response) = sent else fail Unavailable { layer, problem: :no_response(sent.describe()) }
@@ -131,6 +160,23 @@ fn changed_layer(before: Snapshot, after: Snapshot) -> Layer? {
 pub fn Server.current(self, selection: Selection) -> Snapshot fails Unavailable | KeepsChanging {
   claim if succeeds {
     last Server.fetch_all(_, asked) returned latest and asked == selection and latest == result
+  }
+
+  // The reading before it was of the same files, and found the same revisions and contents.
+  claim before Server.fetch_all(_, asked) { asked == selection }
+  claim if succeeds {
+    readings = Server.fetch_all.calls
+    readings.size >= 2 and readings[readings.size - 2].result == result
+  }
+
+  // A file that couldn't be fetched ends the request.
+  claim if succeeds { Server.fetch never failed }
+
+  // It only gives up for that, or when four readings had no two in a row that agreed.
+  claim if fails Unavailable(_) { Server.fetch failed Unavailable(_) }
+  claim if fails KeepsChanging(_) {
+    readings = Server.fetch_all.calls
+    readings.size == 4 and every at in 1..4 { readings[at - 1].result != readings[at].result }
   }
 
   var previous = @fetch_all(selection), readings = 1

@@ -26,6 +26,16 @@ fn with_product_response(response: Str) -> Outcome {
   })
 }
 
+// Each file's contents are the path that the server was asked for.
+fn fetch_paths(selection: Selection) -> PerLayer<List<u8>> {
+  with_server(
+    (_, path) => file_response("1", path),
+    server => {
+      server.current(selection).contents catch _ { panic("every path has a file") }
+    },
+  )
+}
+
 fn product_is_unavailable(problem: FetchProblem) -> Outcome {
   :unavailable(Unavailable { layer: :product, problem })
 }
@@ -35,6 +45,14 @@ test "each layer comes from its own file, with its revision" {
     revisions: PerLayer { base: "v12", product: "v23", temperature: "v23" },
     contents: files("/base.limits", "/products/widget.limits", "/temperature/hot.limits"),
   })
+}
+
+test "a name goes into its path as it's written" {
+  name: Name = each("a", "7", "Z_9", "a.b-c", "a.", "a..", "a..b", "base", "hot.limits")
+  expect fetch_paths(Selection { product: name, band: "hot" })
+    == files("/base.limits", "/products/{name}.limits", "/temperature/hot.limits")
+  expect fetch_paths(Selection { product: "widget", band: name })
+    == files("/base.limits", "/products/widget.limits", "/temperature/{name}.limits")
 }
 
 test "Last-Modified is the revision only if there's no ETag" {
@@ -58,6 +76,31 @@ test "a file that was cut short, or may have been, is refused" {
     is :unavailable(Unavailable { layer: :product, problem: :no_response(_) })
   expect with_product_response("HTTP/1.1 200 OK\r\netag: 1\r\n\r\noven C 1 20")
     == product_is_unavailable(:no_length)
+}
+
+test "a redirect isn't followed" {
+  redirect =
+    "HTTP/1.1 302 Found\r\nlocation: /base.limits\r\ncontent-length: 0\r\nconnection: close\r\n\r\n"
+  expect with_product_response(redirect) == product_is_unavailable(:status(302))
+}
+
+test "a file in chunks only counts once its last chunk has come" {
+  start = "HTTP/1.1 200 OK\r\netag: 1\r\ntransfer-encoding: chunked\r\nconnection: close\r\n\r\n4\r\n# a\n\r\n"
+  expect with_product_response("{start}0\r\n\r\n") is :fetched(snapshot)
+    and snapshot.contents.product == "# a\n"
+  expect with_product_response(start)
+    is :unavailable(Unavailable { layer: :product, problem: :no_response(_) })
+}
+
+test "a busy server is asked three times at most" {
+  var requests = 0
+  outcome = fetch_from((_, _) => {
+    requests += 1
+    status_response(503)
+  })
+
+  expect outcome == :unavailable(Unavailable { layer: :base, problem: :status(503) })
+    and requests == 3
 }
 
 test "a busy server is asked again" {
