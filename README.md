@@ -48,7 +48,7 @@ Proved:
 - No merged set has a low above its high. A merge is refused exactly when it would have one, or when the layers give a tag different units. The refusal lists every such conflict and no other, each with the limits that clash.
 - A line's fields are accepted exactly when they're a tag, a declared unit and two decimal numbers that fit. That includes how a tag and a number may be spelled.
 - Each layer's limits are just what the lines of its own file say, and only blank lines and comments are skipped. Files are refused exactly when the units aren't declared or a line is bad, and the refusal is for the first such line.
-- An answer's set was either merged from files that were fetched in that same request, or stored under all three of those files' SHA-256 hashes. A set is only stored under the hashes of the files that it was merged from.
+- Cached or not, an answer's set is what merging the three files that were fetched in that same request gives, unless two different files have the same SHA-256 hash.
 - Those files are the request's last reading, and the reading before it found the same revisions and contents. Each came in a 200 response whose end was marked, to a request for its own layer's path, and has that response's revision.
 
 Only tested:

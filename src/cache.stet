@@ -11,10 +11,37 @@ const max_total_bytes = 64 << 20
 
 type Hashes = PerLayer<[u8; 32]>
 
-pub type Cache { sets: lru.Lru<Hashes, MergedSet> }
+type Files = PerLayer<List<u8>>
+
+// `source` is the files that the set was merged from. Only proofs have it, so it takes no memory.
+data Kept { set: MergedSet, source: ProofOnly<Files> }
+
+pub type Cache { sets: lru.Lru<Hashes, Kept> }
   claim lru.is_well_formed(@sets)
 
+  // Whatever was asked for earlier, each set is the merge of three files that have its key's
+  // hashes.
+  claim every key: Hashes {
+    if lru.value_of(@sets, key) is some(kept) {
+      hashes_of(kept.source) == key and is_merge_of(kept.set, kept.source)
+    }
+  }
+
 pub data Served { set: MergedSet, was_cached: Bool }
+
+spec fn is_merge_of(set: MergedSet, files: Files) -> Bool {
+  layers.parse(files) returns parsed
+    and merge.merge(parsed) returns merged
+    and identical(merged, set)
+}
+
+// Whether a kept set came from other files with the very same hashes. Nobody has ever found two
+// such files for SHA-256, but they exist, so a proof can't rule it out.
+spec fn Cache.has_collision_with(self, contents: Files) -> Bool {
+  lru.value_of(@sets, hashes_of(contents)) is some(kept)
+    and kept.source != contents
+    and hashes_of(kept.source) == hashes_of(contents)
+}
 
 pub fn Cache.new() -> Cache {
   Cache { sets: lru.Lru.new(max_entries: max_sets, max_weight: max_total_bytes) }
@@ -35,9 +62,19 @@ fn hashes_of(contents: PerLayer<List<u8>>) -> Hashes {
 // Returns the merged set for these files. There's no way to look one up by a product's name or a
 // revision, so a caller has to have fetched the files.
 pub fn Cache.merged(edit self, contents: PerLayer<List<u8>>) -> Served fails BadLine | Refusal {
+  // Cached or not, the answer is what merging these three files gives.
+  claim if not (old self).has_collision_with(contents) {
+    if succeeds { is_merge_of(result.set, contents) }
+  }
+
+  // Files are only refused for what reading or merging them finds.
+  claim if fails BadLine(bad) { layers.parse(contents) fails bad }
+  claim if fails Refusal(refusal) { merge.merge(layers.parse(contents)) fails refusal }
+
   // A cached set was stored under all three of these files' hashes.
   claim if succeeds and result.was_cached {
-    identical(lru.value_of((old self).sets, hashes_of(contents)), some(result.set))
+    lru.value_of((old self).sets, hashes_of(contents)) is some(kept)
+      and identical(kept.set, result.set)
   }
 
   // Any other was merged from these files just now.
@@ -49,15 +86,15 @@ pub fn Cache.merged(edit self, contents: PerLayer<List<u8>>) -> Served fails Bad
   claim every key: Hashes {
     if lru.value_of(@sets, key) is some(kept) {
       identical(lru.value_of((old self).sets, key), some(kept))
-        or (succeeds and key == hashes_of(contents) and identical(kept, result.set))
+        or (succeeds and key == hashes_of(contents) and identical(kept.set, result.set))
     }
   }
 
   hashes = hashes_of(contents)
-  if @sets.get(hashes) is some(set) { return Served { set, was_cached: true } }
+  if @sets.get(hashes) is some(kept) { return Served { set: kept.set, was_cached: true } }
 
   set = merge.merge(layers.parse(contents))
   weight = contents.base.size + contents.product.size + contents.temperature.size
-  _ = @sets.put(hashes, set, weight)
+  _ = @sets.put(hashes, Kept { set, source: proof_only(contents) }, weight)
   Served { set, was_cached: false }
 }
