@@ -50,6 +50,7 @@ Proved:
 - Each layer's limits are just what the lines of its own file say, and only blank lines and comments are skipped. Files are refused exactly when the units aren't declared or a line is bad, and the refusal is for the first such line.
 - Cached or not, an answer's set is what merging the three files that were fetched in that same request gives, unless two different files have the same SHA-256 hash.
 - Those files are the request's last reading, and the reading before it found the same revisions and contents. Each came in a 200 response whose end was marked, to a request for its own layer's path, and has that response's revision.
+- The text of an answer has a line for each revision and for each limit of the set, in order, and no other limit. Every line of an error's text begins with `error: `.
 
 Only tested:
 - How the three paths are spelled. The tests also change a layer, or fail a call, partway through a request.

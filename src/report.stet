@@ -1,7 +1,7 @@
 // Words the merged limits, and the reasons that there may be none.
 import printf
 import ./cache { Served }
-import ./layers { BadLine, Layer, LineProblem, PerLayer }
+import ./layers { BadLine, Layer, Limit, LineProblem, PerLayer }
 import ./limit_line { LineError, Number }
 import ./limits_server { KeepsChanging, Unavailable }
 import ./merge { Conflict }
@@ -12,24 +12,75 @@ pub const end_line = "end\n"
 pub const bad_request = "expected PRODUCT BAND, as two plain names such as widget-2 hot"
 
 // Units, revisions and bad fields come from the server, so they could hold control characters.
-fn line(text: Str) -> Text { "{printf.replace_control_chars(text)}\n" }
+fn line(text: Str) -> Text {
+  // Nothing that the server sends can start a line of its own.
+  claim is_one_line(result)
+  claim result == printf.replace_control_chars(text) + "\n"
 
-fn number(value: Number) -> Text { value.text().without_trailing_zeros() }
+  "{printf.replace_control_chars(text)}\n"
+}
+
+spec fn is_one_line(text: [u8]) -> Bool {
+  text.size > 0 and every at, byte in text { (byte == '\n') == (at == text.size - 1) }
+}
+
+fn number(value: Number) -> Text {
+  // std claims nothing of `without_trailing_zeros`.
+  tested claim Number.read(result) == value
+
+  value.text().without_trailing_zeros()
+}
+
+fn limit_text(tag: Str, limit: Limit) -> Text {
+  claim is_one_line(result)
+
+  line("limit {tag} {limit.unit} {number(limit.low)} {number(limit.high)} {limit.layer}")
+}
+
+fn revision_text(layer: Layer, revision: Str) -> Text {
+  claim is_one_line(result)
+
+  line("revision {layer} {revision}")
+}
+
+fn heading(revisions: PerLayer<Text>, was_cached: Bool) -> Text {
+  claim result
+    == (if was_cached { "set cached\n" } else { "set merged\n" })
+      + revision_text(:base, revisions.base)
+      + revision_text(:product, revisions.product)
+      + revision_text(:temperature, revisions.temperature)
+
+  var text: Text = if was_cached { "set cached\n" } else { "set merged\n" }
+  for layer in Layer.all { text.add(revision_text(layer, revisions.of(layer))) }
+  text
+}
 
 pub fn limits(revisions: PerLayer<Text>, served: Served) -> Text {
-  var text = line(if served.was_cached { "set cached" } else { "set merged" })
-  for layer in Layer.all { text.add(line("revision {layer} {revisions.of(layer)}")) }
-  for tag, limit in served.set.limits {
-    text.add(
-      line("limit {tag} {limit.unit} {number(limit.low)} {number(limit.high)} {limit.layer}")
-    )
-  }
+  // There's a line for each limit of the set, in order, and nothing else.
+  claim result
+    == heading(revisions, served.was_cached)
+      + served.set.limits.entry_list().flat_map(entry => limit_text(entry.key, entry.value).bytes)
+      + "end\n"
 
+  var text = heading(revisions, served.was_cached)
+  for tag, limit in served.set.limits { text.add(limit_text(tag, limit)) }
   text + end_line
 }
 
+// Whether the text is whole lines that all begin with `error: `, so that none can pass for a limit.
+pub spec fn is_only_errors(text: [u8]) -> Bool {
+  (text.size == 0 or text[text.size - 1] == '\n') and every at in 0..text.size {
+    (at > 0 and text[at - 1] != '\n') or appears_at(text, "error: ", at)
+  }
+}
+
 pub fn errors(messages: [Text]) -> Text {
-  messages.map(message => line("error: {message}")).join("")
+  claim is_only_errors(result)
+  claim result == messages.flat_map(message => "error: " + line(message).bytes)
+
+  var text = ""
+  for message in messages { text.add("error: {line(message)}") }
+  text
 }
 
 fn place(layer: Layer, line_number: Int) -> Text { "{layer} line {line_number}" }

@@ -1,0 +1,21 @@
+test number {
+  0           => "0"
+  100         => "100"
+  -0.5        => "-0.5"
+  10.010      => "10.01"
+  0.000000001 => "0.000000001"
+}
+
+test "a printed limit reads back as the same limit" (low: Number, high: Number, layer: Layer) {
+  printed = limit_text("oven", Limit { unit: "C", low, high, layer, line_number: 1 })
+  words = printed.words().list()
+  expect words.size == 6 and words[0] == "limit" and words[5] == layer.name
+  expect limit_line.parse(words[1..5], Set.of(["C"]))
+    == limit_line.LimitLine { tag: "oven", unit: "C", low, high }
+}
+
+test "a line break in a message can't pass for a limit" {
+  line_break = each("\n", "\r", "\r\n", "\u{b}", "\u{c}", "\u{85}", "\u{2028}", "\u{2029}")
+  printed = errors(["a{line_break}limit oven C 1 2 base"])
+  expect printed == "error: a{"\u{fffd}".repeat(line_break.char_count())}limit oven C 1 2 base\n"
+}
