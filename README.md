@@ -51,6 +51,7 @@ Proved:
 - Cached or not, an answer's set is what merging the three files that were fetched in that same request gives, unless two different files have the same SHA-256 hash.
 - Those files are the request's last reading, and the reading before it found the same revisions and contents. Each came in a 200 response whose end was marked, to a request for its own layer's path, and has that response's revision.
 - The text of an answer has a line for each revision and for each limit of the set, in order, and no other limit. Every line of an error's text begins with `error: `.
+- Apart from its help, the tool prints only an answer that it made in the same request, or errors. So a request that fails prints no limits.
 
 Only tested:
 - How the three paths are spelled. The tests also change a layer, or fail a call, partway through a request.

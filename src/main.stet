@@ -16,6 +16,15 @@ data Options { product: Name?, band: Name? }
 
 Options is cli.Cli { product as "PRODUCT", band as "BAND" }
 
+// Apart from the help, all that's printed is an answer that was made in the same request, or
+// errors.
+claim never uses Stdout except [io.write_stdout, cli.read, cli.report]
+
+claim before io.write_stdout(text) inside answer_once, Station.reply {
+  (last Station.answer returned answer and text == answer)
+    or (last report.errors returned errors and text == errors + "end\n")
+}
+
 const exit_refused: u8 = 1
 const exit_bad_usage: u8 = 2
 const exit_unavailable: u8 = 3
@@ -28,6 +37,15 @@ fn configured_server() -> Server {
 }
 
 fn answer_once(edit station: Station, selection: Selection) -> u8 fails io.Error {
+  claim before Station.answer(_, asked) { asked == selection }
+
+  // It prints the answer and exits with 0, or prints nothing and exits with the reason's code.
+  claim before io.write_stdout(text) { last Station.answer returned answer and text == answer }
+  claim io.write_stdout.calls.size <= 1
+  claim if succeeds { (result == 0) == (io.write_stdout returned _) }
+  claim if succeeds { (result == 1) == (Station.answer failed :refused(_)) }
+  claim if succeeds { (result == 3) == (Station.answer failed :unavailable(_)) }
+
   answer = station.answer(selection) catch e {
     io.print_error(report.errors(e.messages()).trim_end())
     return if e is :refused(_) { exit_refused } else { exit_unavailable }
@@ -38,6 +56,10 @@ fn answer_once(edit station: Station, selection: Selection) -> u8 fails io.Error
 }
 
 fn run(server: Server, options: Options) -> u8 fails io.Error {
+  claim before answer_once(_, asked) {
+    options.product == asked.product and options.band == asked.band
+  }
+
   var station = Station.new(server)
   if (options.product, options.band) is (some(product), some(band)) {
     return answer_once(edit station, Selection { product, band })

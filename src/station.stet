@@ -2,6 +2,7 @@
 import io
 import ./cache { Cache }
 import ./layers { BadLine }
+import ./limit_line
 import ./limits_server { KeepsChanging, Name, Selection, Server, Unavailable }
 import ./merge { Refusal }
 import ./report
@@ -36,6 +37,19 @@ pub fn Station.answer(edit self, selection: Selection) -> Text fails NoLimits {
 
   claim if succeeds { last report.limits returned text and text == result }
 
+  // A request is only turned down if its files couldn't be fetched, or couldn't be merged.
+  claim fails == (Server.current failed _ or Cache.merged failed _)
+  claim (fails :unavailable(_)) == (Server.current failed _)
+
+  // A refusal has a message for each of its conflicts, and no other.
+  claim every Cache.merged failed problem {
+    match problem {
+      BadLine(bad) => fails :refused(messages) and messages == [report.bad_line(bad)]
+      Refusal(refusal) =>
+        fails :refused(messages) and messages == refusal.conflicts.map(report.conflict)
+    }
+  }
+
   snapshot = @server.current(selection) catch e {
     fail NoLimits.unavailable(match e {
       Unavailable(failure) => report.unavailable(failure)
@@ -54,6 +68,12 @@ pub fn Station.answer(edit self, selection: Selection) -> Text fails NoLimits {
 }
 
 fn parse_request(line: [u8]) -> Selection? {
+  claim (result is not none)
+    == (is_utf8(line)
+      and line.word_list().size == 2
+      and every word in line.word_list() { limit_line.spells_name(word) })
+  claim if result is some(asked) { line.word_list() == [asked.product, asked.band] }
+
   [product, band] = (try line.utf8()).words().list() else return none
   Selection { product: try Name.of(product), band: try Name.of(band) }
 }
@@ -62,6 +82,22 @@ fn parse_request(line: [u8]) -> Selection? {
 // gets exactly one for each line.
 pub fn Station.reply(edit self, line: [u8]) fails io.Error {
   claim io.write_stdout.calls.size == 1
+
+  // It answers for the product and the band that the line names.
+  claim Station.answer.calls.size == if parse_request(line) is none { 0 } else { 1 }
+  claim before Station.answer(_, asked) { parse_request(line) == asked }
+
+  // It prints that answer, or if there's none, only errors.
+  claim before io.write_stdout(text) {
+    if Station.answer returned _ {
+      last Station.answer returned answer and text == answer
+    } else {
+      last report.errors returned errors
+        and report.is_only_errors(errors)
+        and errors.size > 0
+        and text == errors + "end\n"
+    }
+  }
 
   text = if parse_request(line) is some(selection) {
     @answer(selection) catch e { report.errors(e.messages()) + report.end_line }
