@@ -81,6 +81,23 @@ test "a bad line is refused, with its place and the reason" {
   })
 }
 
+test "a file that can't be read as limits is refused, with the reason" {
+  (base, error) = each(
+    (
+      "# The plant\noven C 1 2\n",
+      "base line 2: the file has to begin by declaring its units, as in 'units: C bar'",
+    ),
+    (
+      "units: C\n# ovens\roven C 1 2\n",
+      "base line 2: a line has to end with LF or CR LF, and not with CR alone",
+    ),
+  )
+  with_plant(() => {
+    Peers.publish("base", base)
+    expect run_command("widget hot") == CommandResult { exit_code: 1, stderr: "error: {error}\n" }
+  })
+}
+
 test "the server's control characters aren't printed" {
   with_plant(() => {
     Peers.publish("base", "units: C \u{1b}[2J\nfan \u{1b}[2J 1 2")
@@ -206,28 +223,50 @@ fn publish_model(file: ModelFile, lines: Map<ModelTag, ModelLine>) {
   }
 }
 
-fn check_answer(answer: Str, files: ModelFiles, product: ModelProduct, band: ModelBand) {
-  by_precedence: List<(Str, ModelFile)> = [
-    ("temperature", :temperature(band)),
-    ("product", :product(product)),
-    ("base", :base),
+// Where a tag is set.
+data ModelSource { layer: Str, line_number: Int, line: ModelLine }
+
+fn ModelSource.place(self) -> Text { "{@layer} line {@line_number}" }
+
+// The whole answer, with `set merged` whether or not the set was cached.
+fn model_answer(files: ModelFiles, product: ModelProduct, band: ModelBand) -> Text {
+  from_the_base_up: List<(Str, ModelFile, Text)> = [
+    ("base", :base, "base"),
+    ("product", :product(product), "products/{product}"),
+    ("temperature", :temperature(band), "temperature/{band}"),
   ]
-  var limits = List<Text>(), in_conflict = Set<Text>()
-  for tag in ModelTag.all {
-    defined =
-      by_precedence.filter_map(((layer, file)) => files[file].get(tag).map(line => (layer, line)))
-    (layer, winner) = defined.first() else continue
-    limits.push("limit {tag} {winner.unit} {winner.low} {winner.high} {layer}")
-    if winner.low > winner.high or defined.any(((_, line)) => line.unit != winner.unit) {
-      in_conflict.add("{tag}:")
+  var answer = "set merged\n", errors = "", sources = Map<ModelTag, List<ModelSource>>()
+  for (layer, file, name) in from_the_base_up {
+    answer.add("revision {layer} r{Peers.files["{name}.limits"].revision}\n")
+    for index, entry in files[file].entry_list() {
+      line_number = index + if file is :base { 2 } else { 1 }
+      sources.get_or_insert(entry.key, [])
+        .push(ModelSource { layer, line_number, line: entry.value })
     }
   }
 
-  served = answer.lines().filter(line => line.starts_with("limit ")).map(line => Text(line))
-  named = answer.lines()
-    .filter_map(line => line.strip_prefix("error: ")?.words().first().map(word => Text(word)))
-  expect Set.of(named) == in_conflict
-  expect served.sorted() == if in_conflict.is_empty() { limits } else { [] }
+  for tag, defined in sources {
+    winner = defined[defined.size - 1]
+    ModelLine { unit, low, high } = winner.line
+    answer.add("limit {tag} {unit} {low} {high} {winner.layer}\n")
+    if low > high {
+      errors.add(
+        "error: {tag}: low {low} ({winner.place()}) is above high {high} ({winner.place()})\n"
+      )
+    }
+
+    for other in defined.filter(source => source.line.unit != unit) {
+      errors.add(
+        "error: {tag}: unit {unit} ({winner.place()}) differs from {other.line.unit} ({other.place()})\n"
+      )
+    }
+  }
+
+  (if errors.is_empty() { answer } else { errors }) + "end\n"
+}
+
+fn check_answer(answer: Str, files: ModelFiles, product: ModelProduct, band: ModelBand) {
+  expect answer.replace("set cached\n", "set merged\n") == model_answer(files, product, band)
 }
 
 test "a console's answers match a model that has no cache" (actions: Actions) {

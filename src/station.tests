@@ -96,3 +96,18 @@ test "a cached set isn't served while a layer's revision keeps changing" {
   expect printed[1]
     == "error: the temperature layer kept changing while it was being read, so ask again\nend\n"
 }
+
+test "a cached set isn't served if a file may be cut short, or has no revision" {
+  (headers, reason) = each(
+    ("etag: 1", "the response has no length, so it may have been cut short"),
+    ("content-length: 0", "the response has no ETag or Last-Modified to give its revision"),
+  )
+  printed = answers(["widget hot", "widget hot"], (earlier, path) => {
+    if path != "/temperature/hot.limits" { return file_at(path) }
+    if earlier < calls_per_request { return file_response("1", "") }
+    "HTTP/1.1 200 OK\r\n{headers}\r\nconnection: close\r\n\r\n"
+  })
+
+  expect printed[0].starts_with("set merged\n")
+  expect printed[1] == "error: can't fetch the temperature layer: {reason}\nend\n"
+}
