@@ -19,6 +19,7 @@ FILES = {
     "/base.limits": full_file("units: C\n", range(TAGS), 900),
     "/products/big.limits": full_file("", range(TAGS // 2), 800),
     "/temperature/hot.limits": full_file("", range(TAGS // 4), 700),
+    "/products/plain.limits": full_file("", [], 0),
     "/products/too-big.limits": b"#" * (MAX_FILE_BYTES + 1),
 }
 
@@ -44,14 +45,14 @@ threading.Thread(target=server.serve_forever, daemon=True).start()
 
 run = subprocess.run(
     [os.environ["PROGRAM"]],
-    input="big hot\ntoo-big hot\nbig hot\n",
+    input="big hot\ntoo-big hot\nbig hot\nplain hot\nbig hot\n",
     env={**os.environ, "LIMITS_URL": os.environ["URL"]},
     capture_output=True,
     text=True,
     timeout=120,
     check=True,
 )
-first, too_big, again, rest = run.stdout.split("end\n")
+first, too_big, again, plain, dropped, rest = run.stdout.split("end\n")
 
 
 def winner(tag):
@@ -63,4 +64,8 @@ expected += "".join(f"limit t{tag:06} C 1 {winner(tag)}\n" for tag in range(TAGS
 assert first == "set merged\n" + expected, first[:500]
 assert too_big == "error: can't fetch the product layer: the file is larger than 16 MiB\n"
 assert again == "set cached\n" + expected, again[:500]
+
+# Two sets of this size are from more than 64 MiB of files, so the second pushes the first out.
+assert plain.startswith("set merged\n") and " product\n" not in plain, plain[:500]
+assert dropped == first, dropped[:500]
 assert rest == "" and run.stderr == "", run.stderr

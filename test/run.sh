@@ -28,3 +28,20 @@ code=0
 [ "$code" = 3 ]
 [ ! -s out ]
 grep -q 'product layer: the server responded with status 404' err
+
+# The files may be in a folder of the server, whose URL may end with a slash.
+mkdir site/line-2
+cp -R site/products site/temperature site/line-2
+printf 'units: C bar\nfan C 1 2\n' > site/line-2/base.limits
+for folder in line-2 line-2/; do
+  LIMITS_URL="$URL/$folder" "$PROGRAM" widget hot > out
+  grep -qx 'limit fan C 1 2 base' out
+done
+
+# A file in another encoding.
+printf 'oven C 160 200\n# in \260C\n' > site/products/latin.limits
+code=0
+"$PROGRAM" latin hot > out 2> err || code=$?
+[ "$code" = 1 ]
+[ ! -s out ]
+grep -qx "error: product line 2: the text isn't UTF-8" err
