@@ -29,7 +29,7 @@ pub type LineProblem =
 pub data BadLine { layer: Layer, line_number: Int, problem: LineProblem }
 
 // ## What the files mean
-// The claims below hold the code to these definitions, which share none of it.
+// The claims below hold the code to these definitions, so don't merge the two.
 
 spec fn lines_of(file: [u8]) -> [[u8]] {
   (if file.starts_with("\u{feff}") { file[3..] } else { file }).line_list()
@@ -177,6 +177,14 @@ fn read_limits(layer: Layer, lines: [[u8]], start: Size, units: Set<Text>) -> Li
 
   var limits = Map<Text, Limit>()
   for index in start..lines.size {
+    // The prover can find these by itself, but only by a long search.
+    invariant every done in start..index { not is_bad(lines, done, start, units) }
+    invariant every tag, limit in limits {
+      start < limit.line_number <= min(index, lines.size)
+        and not is_skipped(lines[limit.line_number - 1])
+        and tag_of(lines[limit.line_number - 1]) == tag
+    }
+
     line_number = index + 1
     fields = read_fields(layer, line_number, lines[index]) else continue
     parsed = limit_line.parse(fields, units) catch e {

@@ -37,11 +37,12 @@ fn configured_server() -> Server {
 }
 
 fn answer_once(edit station: Station, selection: Selection) -> u8 fails io.Error {
+  claim Station.answer.calls.size == 1
   claim before Station.answer(_, asked) { asked == selection }
 
   // It prints the answer and exits with 0, or prints nothing and exits with the reason's code.
   claim before io.write_stdout(text) { last Station.answer returned answer and text == answer }
-  claim io.write_stdout.calls.size <= 1
+  claim io.write_stdout.calls.size == if Station.answer returned _ { 1 } else { 0 }
   claim if succeeds { (result == 0) == (io.write_stdout returned _) }
   claim if succeeds { (result == 1) == (Station.answer failed :refused(_)) }
   claim if succeeds { (result == 3) == (Station.answer failed :unavailable(_)) }
