@@ -43,20 +43,22 @@ A limit line is `TAG UNIT LOW HIGH`. Blank lines and lines that begin with `#` a
 The server has to send each file with an `ETag` or a `Last-Modified`, which is its revision. NOTES.md has the finer rules.
 
 ## What's proved, and what's tested
-Proved:
-- A merged set has exactly the tags that its layers define, each with the limit and the layer of the most specific one.
-- No merged set has a low above its high. A merge is refused exactly when it would have one, or when the layers give a tag different units. The refusal lists every such conflict and no other, each with the limits that clash.
-- A line's fields are accepted exactly when they're a tag, a declared unit and two decimal numbers that fit. That includes how a tag and a number may be spelled.
-- Each layer's limits are just what the lines of its own file say, and only blank lines and comments are skipped. Files are refused exactly when the units aren't declared or a line is bad, and the refusal is for the first such line.
-- Cached or not, an answer's set is what merging the three files that were fetched in that same request gives, unless two different files have the same SHA-256 hash.
-- Those files are the request's last reading, and the reading before it found the same revisions and contents. Each came in a 200 response whose end was marked, to a request for its own layer's path, and has that response's revision.
-- The text of an answer has a line for each revision and for each limit of the set, in order, and no other limit. Every line of an error's text begins with `error: `.
-- Apart from its help, the tool prints only an answer that it made in the same request, or errors. So a request that fails prints no limits.
+Proved, from the server's responses to what's printed:
+- **Fetching.** A request's files are its last reading, and the reading before it found the same revisions and contents. Each file is the body of a 200 response whose end was marked, to a call for that layer's path, and has that response's revision. Fetching fails only if a file can't be fetched, or if four readings have no two in a row that agree.
+- **Reading.** Each layer's limits are just what the lines of its own file say, and only blank lines and comments are skipped. A limit line is accepted exactly when it's a plain name, a declared unit and two decimal numbers that fit. Files are refused exactly when the units aren't declared, a line is bad or a tag is set twice, and the refusal gives the first such line.
+- **Merging.** A merged set has exactly the tags that its layers define, each with the limit and the layer of the most specific one. It never has a low above its high. A merge is refused exactly when it would have one, or when the layers give a tag different units. The refusal has every such conflict and no other, each with the limits that clash and their layers.
+- **The cache.** Cached or not, an answer's set is what merging the three files of that same request gives, unless two different files have the same SHA-256 hash.
+- **Printing.** An answer has one line for each revision and each limit of its set, and no other limit. Apart from its help, the tool prints only an answer that it made in the same request, or lines that begin with `error: ` and then `end`. So a request that fails prints no limits.
+- **Exit codes.** Unless its output is lost, a single request's code is 0 exactly when it printed an answer, 1 when it was refused, and 3 when the files couldn't be had.
+
+The proofs start at the responses that Stet's HTTP client returns, and are about calls that finish. They don't rule out a crash, such as running out of memory.
 
 Only tested:
-- How the three paths are spelled. The tests also change a layer, or fail a call, partway through a request.
-- The printed text, including which entries and layers a refusal names, and the exit codes. Whole sessions are compared with a model that has no cache.
-- That the cache does get reused, and which set it drops.
+- How the three paths are spelled below `LIMITS_URL`, the retries, and that a body which breaks off is noticed. The tests also change a layer, or fail a call, partway through a request.
+- The words within a printed line: the order of a limit's fields, that its numbers read back exactly, and an error's reason, layers and line numbers. Whole sessions are compared, to the letter, with a model that has no cache.
+- The order of the limits and of the conflicts.
+- Reading the command line, that every line of input is answered, that the process exits with its request's code, and exit codes 2 and 4.
+- That the cache does get reused, its two limits, and which set it drops.
 - Three files of the largest size, with a million tags, which take about a second and 400 MB.
 
 No client can see a change that's made after its last check of that file. The next request sees it.
