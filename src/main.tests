@@ -98,6 +98,16 @@ test "a file that can't be read as limits is refused, with the reason" {
   })
 }
 
+test "a file that was only partly saved on the server is refused" {
+  with_plant(() => {
+    Peers.publish("products/widget", "vat C 0 8\noven C -20 120\n".trim_suffix("20\n"))
+    expect run_command("widget hot") == CommandResult {
+      exit_code: 1,
+      stderr: "error: product line 2: the last line has no line ending, so the file may have been cut short\n",
+    }
+  })
+}
+
 test "the server's control characters aren't printed" {
   with_plant(() => {
     Peers.publish("base", "units: C \u{1b}[2J\nfan \u{1b}[2J 1 2")
