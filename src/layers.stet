@@ -35,6 +35,11 @@ spec fn lines_of(file: [u8]) -> [[u8]] {
   (if file.starts_with("\u{feff}") { file[3..] } else { file }).line_list()
 }
 
+// Whether every line has its ending. If the last one doesn't, the rest of it may be missing.
+spec fn has_whole_lines(file: [u8]) -> Bool {
+  lines_of(file).size == 0 or (file.size > 0 and file[file.size - 1] == '\n')
+}
+
 spec fn is_text(line: [u8]) -> Bool { is_utf8(line) and not line.has('\r') }
 
 spec fn is_blank(line: [u8]) -> Bool {
@@ -215,6 +220,11 @@ pub fn parse(contents: PerLayer<List<u8>>) -> PerLayer<LimitsByTag> fails BadLin
       lines = lines_of(contents.of(layer))
       is_reading_of(result.of(layer), layer, lines, start_of(layer, declared), declared.units)
     }
+  }
+
+  // No limit is read from a file that stops partway through a line.
+  claim if succeeds {
+    every layer: Layer { has_whole_lines(contents.of(layer)) }
   }
 
   // Files are only refused for their first bad line, from the base up.

@@ -1,5 +1,14 @@
 import ./helpers { files }
 
+// The other two layers set no limits.
+fn with_file(layer: Layer, file: [u8]) -> PerLayer<List<u8>> {
+  match layer {
+    :base => files(file)
+    :product => files("units: C\n", file)
+    :temperature => files("units: C\n", "", file)
+  }
+}
+
 test "each limit has its layer and its line" {
   parsed = parse(files("units: C bar\noven C 1 2\n", "\nfeed bar 3 4.5", "oven C -1 0\n"))
   expect parsed.base.entry_list().map(entry => (entry.key, entry.value))
@@ -79,4 +88,18 @@ test "the first bad line is named, whatever is wrong with a later one" {
     line_number: 1,
     problem: :bad_limit(:undeclared_unit("F")),
   }
+}
+
+test "a file that's cut anywhere is refused, or gives only limits that the whole file has" {
+  text = "units: C\n# in °C\noven C -20 120.25\r\n\n  vat C -80 -15\n"
+  layer = each(Layer.all)
+  whole = if layer == :base { text.bytes } else { text.trim_prefix("units: C\n").bytes }
+  expected = parse(with_file(layer, whole))
+
+  parsed = parse(with_file(layer, whole[..each(0..whole.size)])) catch e {
+    expect e.layer == layer
+    return
+  }
+
+  for tag, limit in parsed.of(layer) { expect expected.of(layer).get(tag) == limit }
 }
