@@ -1,17 +1,17 @@
 import ./helpers { files }
 
-fn product_files(number: Int) -> PerLayer<List<u8>> { files("units: C", "oven C 0 {number}") }
+fn product_files(number: Int) -> PerLayer<List<u8>> { files("units: C\n", "oven C 0 {number}\n") }
 
 test "a set is reused only if all three files are the same" {
   var cache = Cache.new()
-  original = files("units: C\na C 1 2", "b C 1 2", "c C 1 2")
+  original = files("units: C\na C 1 2\n", "b C 1 2\n", "c C 1 2\n")
   expect not cache.merged(original).was_cached
 
   changed = each(
-    files("units: C\na C 1 3", "b C 1 2", "c C 1 2"),
-    files("units: C\na C 1 2", "b C 1 3", "c C 1 2"),
-    files("units: C\na C 1 2", "b C 1 2", "c C 1 3"),
-    files("units: C\na C 1 2", "c C 1 2", "b C 1 2"),
+    files("units: C\na C 1 3\n", "b C 1 2\n", "c C 1 2\n"),
+    files("units: C\na C 1 2\n", "b C 1 3\n", "c C 1 2\n"),
+    files("units: C\na C 1 2\n", "b C 1 2\n", "c C 1 3\n"),
+    files("units: C\na C 1 2\n", "c C 1 2\n", "b C 1 2\n"),
   )
   expect not cache.merged(changed).was_cached
   expect cache.merged(original).was_cached and cache.merged(changed).was_cached

@@ -22,6 +22,7 @@ pub type LimitsByTag = Map<Text, Limit>
 pub type LineProblem =
   | not_utf8
   | stray_carriage_return
+  | no_line_ending
   | units_expected
   | bad_limit(LineError)
   | repeated_tag(tag: Text, first_line_number: Int)
@@ -108,6 +109,15 @@ spec fn has_no_bad_line(lines: [[u8]], start: Int, units: Set<Text>) -> Bool {
 spec fn is_first_bad(lines: [[u8]], index: Int, start: Int, units: Set<Text>) -> Bool {
   is_bad(lines, index, start, units)
     and every earlier in start..index { not is_bad(lines, earlier, start, units) }
+}
+
+// Whether the line at `index` is the file's first bad one, counting a last line that has no ending.
+spec fn is_first_fault(file: [u8], index: Int, start: Int, units: Set<Text>) -> Bool {
+  lines = lines_of(file)
+  is_first_bad(lines, index, start, units)
+    or (has_no_bad_line(lines, start, units)
+      and not has_whole_lines(file)
+      and index == lines.size - 1)
 }
 
 // The index of the first line that may be a limit. In the base file, the declaration comes before.
@@ -212,6 +222,28 @@ fn read_limits(layer: Layer, lines: [[u8]], start: Size, units: Set<Text>) -> Li
   limits
 }
 
+// Reads a whole file, whose limits begin at the line with index `start`.
+fn read_layer(layer: Layer, file: [u8], start: Size, units: Set<Text>) -> LimitsByTag {
+  claim if succeeds { is_reading_of(result, layer, lines_of(file), start, units) }
+  claim if succeeds {
+    has_no_bad_line(lines_of(file), start, units) and has_whole_lines(file)
+  }
+
+  claim if fails BadLine(bad) {
+    bad.layer == layer and is_first_fault(file, bad.line_number - 1, start, units)
+  }
+
+  lines = split_lines(file)
+  limits = read_limits(layer, lines, start, units)
+
+  // A server sends a file that's only partly saved as if it were whole, and 120 may then read as 1.
+  if not lines.is_empty() and not file.ends_with("\n") {
+    fail BadLine { layer, line_number: lines.size, problem: :no_line_ending }
+  }
+
+  limits
+}
+
 // The base file begins by declaring the units that all three files may use.
 pub fn parse(contents: PerLayer<List<u8>>) -> PerLayer<LimitsByTag> fails BadLine {
   // Each layer's limits are just what its own file's lines say.
@@ -231,23 +263,23 @@ pub fn parse(contents: PerLayer<List<u8>>) -> PerLayer<LimitsByTag> fails BadLin
   claim if read_declaration(split_lines(contents.base)) fails problem { fails problem }
   claim if fails BadLine(bad) and read_declaration(split_lines(contents.base)) returns declared {
     every layer: Layer {
-      lines = lines_of(contents.of(layer))
+      file = contents.of(layer)
       start = start_of(layer, declared)
       if layer == bad.layer {
-        is_first_bad(lines, bad.line_number - 1, start, declared.units)
+        is_first_fault(file, bad.line_number - 1, start, declared.units)
       } else {
-        Int(layer) > Int(bad.layer) or has_no_bad_line(lines, start, declared.units)
+        Int(layer) > Int(bad.layer)
+          or (has_no_bad_line(lines_of(file), start, declared.units) and has_whole_lines(file))
       }
     }
   }
 
-  base_lines = split_lines(contents.base)
-  declaration = read_declaration(base_lines)
+  declaration = read_declaration(split_lines(contents.base))
   units = declaration.units
 
   PerLayer {
-    base: read_limits(:base, base_lines, declaration.line_number, units),
-    product: read_limits(:product, split_lines(contents.product), 0, units),
-    temperature: read_limits(:temperature, split_lines(contents.temperature), 0, units),
+    base: read_layer(:base, contents.base, declaration.line_number, units),
+    product: read_layer(:product, contents.product, 0, units),
+    temperature: read_layer(:temperature, contents.temperature, 0, units),
   }
 }

@@ -10,7 +10,7 @@ fn with_file(layer: Layer, file: [u8]) -> PerLayer<List<u8>> {
 }
 
 test "each limit has its layer and its line" {
-  parsed = parse(files("units: C bar\noven C 1 2\n", "\nfeed bar 3 4.5", "oven C -1 0\n"))
+  parsed = parse(files("units: C bar\noven C 1 2\n", "\nfeed bar 3 4.5\n", "oven C -1 0\n"))
   expect parsed.base.entry_list().map(entry => (entry.key, entry.value))
     == [("oven", Limit { unit: "C", low: 1, high: 2, layer: :base, line_number: 2 })]
   expect parsed.product.get("feed")
@@ -32,13 +32,13 @@ test "the base file has to begin with its units" {
 
 test "no other line can declare a unit" {
   expect parse(files("units: C\nunits: F\n")) fails BadLine { layer: :base, line_number: 2, .. }
-  expect parse(files("units: C", "units: F\n")) fails BadLine {
+  expect parse(files("units: C\n", "units: F\n")) fails BadLine {
     layer: :product,
     line_number: 1,
     ..,
   }
 
-  expect parse(files("units: C", "", "# hot\noven F 1 2")) fails BadLine {
+  expect parse(files("units: C\n", "", "# hot\noven F 1 2")) fails BadLine {
     layer: :temperature,
     line_number: 2,
     problem: :bad_limit(:undeclared_unit("F")),
@@ -46,7 +46,7 @@ test "no other line can declare a unit" {
 }
 
 test "a tag can't be set twice in one file" {
-  expect parse(files("units: C", "oven C 1 2\nvat C 1 2\noven C 1 2")) fails BadLine {
+  expect parse(files("units: C\n", "oven C 1 2\nvat C 1 2\noven C 1 2")) fails BadLine {
     layer: :product,
     line_number: 3,
     problem: :repeated_tag("oven", 1),
@@ -54,7 +54,7 @@ test "a tag can't be set twice in one file" {
 }
 
 test "a lone CR can't hide a limit in a comment" {
-  expect parse(files("units: C", "# widget\roven C 1 2\r")) fails BadLine {
+  expect parse(files("units: C\n", "# widget\roven C 1 2\r")) fails BadLine {
     layer: :product,
     line_number: 1,
     problem: :stray_carriage_return,
@@ -70,7 +70,7 @@ test "a file in another encoding is refused" {
 }
 
 test "any bytes are either read or refused at one of their lines" (contents: List<u8>) {
-  _ = parse(files("units: C", contents)) catch e {
+  _ = parse(files("units: C\n", contents)) catch e {
     expect e.layer == :product and 1 <= e.line_number <= contents.count(byte => byte == '\n') + 1
   }
 }
@@ -83,7 +83,7 @@ test "the first bad line is named, whatever is wrong with a later one" {
     problem: :units_expected,
   }
 
-  expect parse(files("units: C", concat(["oven F 1 2\n", later]))) fails BadLine {
+  expect parse(files("units: C\n", concat(["oven F 1 2\n", later]))) fails BadLine {
     layer: :product,
     line_number: 1,
     problem: :bad_limit(:undeclared_unit("F")),
@@ -102,4 +102,17 @@ test "a file that's cut anywhere is refused, or gives only limits that the whole
   }
 
   for tag, limit in parsed.of(layer) { expect expected.of(layer).get(tag) == limit }
+}
+
+test "a last line needs its ending, even if it sets no limit" {
+  last_line = each("vat C 1 2", "# the vats", "  ")
+  expect parse(files("units: C\n", "oven C 1 2\n{last_line}")) fails BadLine {
+    layer: :product,
+    line_number: 2,
+    problem: :no_line_ending,
+  }
+}
+
+test "a file with no lines needs no ending" {
+  expect parse(files("units: C\n", each("", "\u{feff}"))).product.is_empty()
 }

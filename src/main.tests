@@ -110,7 +110,7 @@ test "a file that was only partly saved on the server is refused" {
 
 test "the server's control characters aren't printed" {
   with_plant(() => {
-    Peers.publish("base", "units: C \u{1b}[2J\nfan \u{1b}[2J 1 2")
+    Peers.publish("base", "units: C \u{1b}[2J\nfan \u{1b}[2J 1 2\n")
     run = run_command("widget hot")
     expect run.exit_code == 0 and not run.stdout.contains("\u{1b}")
   })

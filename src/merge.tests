@@ -2,7 +2,7 @@ import ./helpers { files }
 import ./layers { Layer }
 
 fn merged(base: Str, product: Str = "", temperature: Str = "") -> LimitsByTag {
-  merge(layers.parse(files("units: C F\n{base}", product, temperature))).limits
+  merge(layers.parse(files("units: C F\n{base}\n", "{product}\n", "{temperature}\n"))).limits
 }
 
 fn conflicts(base: Str, product: Str = "", temperature: Str = "") -> List<Conflict> {

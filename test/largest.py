@@ -10,7 +10,7 @@ MAX_FILE_BYTES = 16 << 20
 
 def full_file(head, tags, high):
     text = head + "".join(f"t{tag:06} C 1 {high}\n" for tag in tags)
-    return text.ljust(MAX_FILE_BYTES, "#").encode()
+    return text.ljust(MAX_FILE_BYTES - 1, "#").encode() + b"\n"
 
 
 # Each layer overrides half of the tags of the one below it.
