@@ -108,6 +108,16 @@ test "a file that was only partly saved on the server is refused" {
   })
 }
 
+test "a limit that's shown on a line of its own isn't lost in the comment above it" {
+  with_plant(() => {
+    Peers.publish("products/widget", "# Widgets scorch\u{2028}oven C 160 200\n")
+    expect run_command("widget hot") == CommandResult {
+      exit_code: 1,
+      stderr: "error: product line 1: a line has to end with LF or CR LF, and not with U+2028\n",
+    }
+  })
+}
+
 test "the server's control characters aren't printed" {
   with_plant(() => {
     Peers.publish("base", "units: C \u{1b}[2J\nfan \u{1b}[2J 1 2\n")
