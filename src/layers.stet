@@ -41,7 +41,11 @@ spec fn has_whole_lines(file: [u8]) -> Bool {
   lines_of(file).size == 0 or (file.size > 0 and file[file.size - 1] == '\n')
 }
 
-spec fn is_text(line: [u8]) -> Bool { is_utf8(line) and not line.has('\r') }
+// UTF-8, with none of the other characters after which Unicode requires a new line, as after LF.
+spec fn is_text(line: [u8]) -> Bool {
+  is_utf8(line)
+    and every code in utf8_chars(line) { code is not 0x0b..=0x0d | 0x85 | 0x2028 | 0x2029 }
+}
 
 spec fn is_blank(line: [u8]) -> Bool {
   every code in utf8_chars(line) { is_blank_char(code) }

@@ -116,3 +116,15 @@ test "a last line needs its ending, even if it sets no limit" {
 test "a file with no lines needs no ending" {
   expect parse(files("units: C\n", each("", "\u{feff}"))).product.is_empty()
 }
+
+test "no kind of line break can hide a limit, whatever line it follows" {
+  line_break = each("\r", "\u{b}", "\u{c}", "\u{85}", "\u{2028}", "\u{2029}")
+  (layer, first_line) = each(
+    (Layer.base, "units: C"),
+    (Layer.product, "# in °C"),
+    (Layer.product, ""),
+    (Layer.temperature, "vat C 1 2"),
+  )
+  expect parse(with_file(layer, "{first_line}{line_break}oven C 1 2\n")) fails BadLine(bad)
+    and (bad.layer, bad.line_number) == (layer, 1)
+}
