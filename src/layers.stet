@@ -21,7 +21,7 @@ pub type LimitsByTag = Map<Text, Limit>
 
 pub type LineProblem =
   | not_utf8
-  | stray_carriage_return
+  | stray_line_break(Char)
   | no_line_ending
   | units_expected
   | bad_limit(LineError)
@@ -147,9 +147,11 @@ fn read_fields(layer: Layer, line_number: Int, line: [u8]) -> List<Str>? fails B
 
   text = line.utf8() else fail BadLine { layer, line_number, problem: :not_utf8 }
 
-  // An editor may show what follows a lone CR as a new line, which a comment would then hide.
-  if text.has('\r') {
-    fail BadLine { layer, line_number, problem: :stray_carriage_return }
+  // An editor may show what follows one of these as a new line, which a comment would then hide.
+  for char in text.chars {
+    if char is '\r' | '\u{b}' | '\u{c}' | '\u{85}' | '\u{2028}' | '\u{2029}' {
+      fail BadLine { layer, line_number, problem: :stray_line_break(char) }
+    }
   }
 
   if text.is_blank() or text.trim_start().starts_with("#") { return none }

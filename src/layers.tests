@@ -57,7 +57,7 @@ test "a lone CR can't hide a limit in a comment" {
   expect parse(files("units: C\n", "# widget\roven C 1 2\r")) fails BadLine {
     layer: :product,
     line_number: 1,
-    problem: :stray_carriage_return,
+    problem: :stray_line_break('\r'),
   }
 }
 

@@ -106,7 +106,10 @@ pub fn bad_line(bad: BadLine) -> Text {
 fn line_problem(problem: LineProblem) -> Text {
   match problem {
     :not_utf8 => "the text isn't UTF-8"
-    :stray_carriage_return => "a line has to end with LF or CR LF, and not with CR alone"
+    :stray_line_break(char) => {
+      name = if char == '\r' { "CR alone" } else { "U+{Int(char).hex(4).upper_ascii()}" }
+      "a line has to end with LF or CR LF, and not with {name}"
+    }
     :no_line_ending => "the last line has no line ending, so the file may have been cut short"
     :units_expected => "the file has to begin by declaring its units, as in 'units: C bar'"
     :bad_limit(error) => line_error(error)
