@@ -118,6 +118,17 @@ test "a limit that's shown on a line of its own isn't lost in the comment above 
   })
 }
 
+test "a unit that's been commented out isn't declared" {
+  with_plant(() => {
+    Peers.publish("base", "units: C bar # psi is retired\n")
+    Peers.publish("products/widget", "feed psi 20 60\n")
+    expect run_command("widget hot") == CommandResult {
+      exit_code: 1,
+      stderr: "error: base line 1: a comment can't follow the units, and a unit can't have a '#'\n",
+    }
+  })
+}
+
 test "the server's control characters aren't printed" {
   with_plant(() => {
     Peers.publish("base", "units: C \u{1b}[2J\nfan \u{1b}[2J 1 2\n")
