@@ -175,6 +175,11 @@ fn read_declaration(lines: [[u8]]) -> Declaration fails BadLine {
     fails BadLine { layer: :base, line_number: 1, problem: :units_expected }
   }
 
+  // No unit comes from what its author may have meant as a comment.
+  claim if succeeds {
+    0 < result.line_number <= lines.size and not lines[result.line_number - 1].has('#')
+  }
+
   for index, line in lines {
     line_number = index + 1
     fields = read_fields(:base, line_number, line) else continue

@@ -128,3 +128,10 @@ test "no kind of line break can hide a limit, whatever line it follows" {
   expect parse(with_file(layer, "{first_line}{line_break}oven C 1 2\n")) fails BadLine(bad)
     and (bad.layer, bad.line_number) == (layer, 1)
 }
+
+test "no word after a # is a unit, however it's spaced" {
+  (before, after) = (each(" ", "", "\t", " bar"), each(" ", "", "# "))
+  expect parse(
+    files("units: C{before}#{after}psi kPa\n", "feed {each("psi", "kPa")} 1 2\n")
+  ) fails BadLine { layer: :base, line_number: 1, .. }
+}
