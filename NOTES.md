@@ -15,9 +15,9 @@
 5. If a layer is missing, cut short or changing, I get an error, and not limits from the other layers or from earlier.
 
 ## Other rules
-- A tag, a product or a band is ASCII letters, digits, `.`, `_` and `-`, and begins with a letter or a digit. A unit is any word. Letter case matters in all of them.
+- A tag, a product or a band is ASCII letters, digits, `.`, `_` and `-`, and begins with a letter or a digit. A unit is any word without a `#`. Letter case matters in all of them.
 - A number is digits, with an optional sign and an optional point that has digits on both sides. One that needs more than 9 decimal places, or is outside -9,223,372,036.854775808 to 9,223,372,036.854775807, is refused and never rounded. It's printed without trailing zeros.
-- A file is UTF-8, of at most 16 MiB, and its lines end with LF or CR LF. So does the last, since a file that stops within a line may be only partly saved. Any other line break (a lone CR, VT, FF, U+0085, U+2028 or U+2029) is refused, even in a comment. A comment can't follow a limit on its line.
+- A file is UTF-8, of at most 16 MiB, and its lines end with LF or CR LF. So does the last, since a file that stops within a line may be only partly saved. Any other line break (a lone CR, VT, FF, U+0085, U+2028 or U+2029) is refused, even in a comment. A comment can't follow a limit, or the units, on the same line.
 - A tag can't be set twice in one file. A product or a band may add a tag that the base doesn't have.
 - A product or a band with no overrides still needs a file, which may be empty. A missing one is an error, so that a misspelled product doesn't get the base limits.
 - Low may equal high. A pair whose low is above its high is no error if a more specific layer overrides it.

@@ -24,6 +24,7 @@ pub type LineProblem =
   | stray_line_break(Char)
   | no_line_ending
   | units_expected
+  | comment_after_units
   | bad_limit(LineError)
   | repeated_tag(tag: Text, first_line_number: Int)
 
@@ -59,7 +60,10 @@ spec fn is_comment(line: [u8]) -> Bool {
 spec fn is_skipped(line: [u8]) -> Bool { is_text(line) and (is_blank(line) or is_comment(line)) }
 
 spec fn declares_units(line: [u8]) -> Bool {
-  is_text(line) and line.word_list().size >= 2 and line.word_list()[0] == "units:"
+  is_text(line)
+    and line.word_list().size >= 2
+    and line.word_list()[0] == "units:"
+    and not line.has('#')
 }
 
 spec fn is_limit_line(line: [u8], units: Set<Text>) -> Bool {
@@ -185,6 +189,11 @@ fn read_declaration(lines: [[u8]]) -> Declaration fails BadLine {
     fields = read_fields(:base, line_number, line) else continue
     if fields is not ["units:", _, ..] {
       fail BadLine { layer: :base, line_number, problem: :units_expected }
+    }
+
+    // Some write # for pounds, so this doesn't guess whether it begins a comment.
+    if line.has('#') {
+      fail BadLine { layer: :base, line_number, problem: :comment_after_units }
     }
 
     return Declaration { units: Set.of(fields[1..].map(unit => Text(unit))), line_number }
