@@ -48,7 +48,7 @@ Proved, from the server's responses to what's printed:
 - **Reading.** Each layer's limits are just what the lines of its own file say, and only blank lines and comments are skipped. A limit line is accepted exactly when it's a plain name, a declared unit and two decimal numbers that fit. Files are refused exactly when the units aren't declared, a line is bad or has no ending, or a tag is set twice, and the refusal gives the first such line.
 - **Merging.** A merged set has exactly the tags that its layers define, each with the limit and the layer of the most specific one. It never has a low above its high. A merge is refused exactly when it would have one, or when the layers give a tag different units. The refusal has every such conflict and no other, each with the limits that clash and their layers.
 - **The cache.** Cached or not, an answer's set is what merging the three files of that same request gives, unless two different files have the same SHA-256 hash.
-- **Printing.** An answer has one line for each revision and each limit of its set, and no other limit. Apart from its help, the tool prints only an answer that it made in the same request, or lines that begin with `error: ` and then `end`. So a request that fails prints no limits.
+- **Printing.** An answer has one line for each revision and each limit of its set, and no other limit. Apart from its help, standard output gets only an answer that was made in the same request, or lines that begin with `error: ` and then `end`. A request that fails prints no limits, and a refusal has a line for each conflict.
 - **Exit codes.** Unless its output is lost, a single request's code is 0 exactly when it printed an answer, 1 when it was refused, and 3 when the files couldn't be had.
 
 The proofs start at the responses that Stet's HTTP client returns, and are about calls that finish. They don't rule out a crash, such as running out of memory.

@@ -16,8 +16,8 @@ data Options { product: Name?, band: Name? }
 
 Options is cli.Cli { product as "PRODUCT", band as "BAND" }
 
-// Apart from the help, all that's printed is an answer that was made in the same request, or
-// errors.
+// Apart from the help, all that goes to standard output is an answer that was made in the same
+// request, or errors.
 claim never uses Stdout except [io.write_stdout, cli.read, cli.report]
 
 claim before io.write_stdout(text) inside answer_once, Station.reply {
@@ -46,6 +46,18 @@ fn answer_once(edit station: Station, selection: Selection) -> u8 fails io.Error
   claim if succeeds { (result == 0) == (io.write_stdout returned _) }
   claim if succeeds { (result == 1) == (Station.answer failed :refused(_)) }
   claim if succeeds { (result == 3) == (Station.answer failed :unavailable(_)) }
+
+  // The reason goes to standard error, with all of a refusal's messages.
+  claim io.print_error.calls.size == if Station.answer failed _ { 1 } else { 0 }
+  claim before io.print_error(text) {
+    last report.errors returned errors and text == errors.trim_end()
+  }
+
+  claim before report.errors(messages) {
+    every Station.answer failed problem {
+      if problem is :refused(found) { messages == found }
+    }
+  }
 
   answer = station.answer(selection) catch e {
     io.print_error(report.errors(e.messages()).trim_end())

@@ -99,6 +99,13 @@ pub fn Station.reply(edit self, line: [u8]) fails io.Error {
     }
   }
 
+  // None of a refusal's messages is left out.
+  claim before report.errors(messages) {
+    every Station.answer failed problem {
+      if problem is :refused(found) { messages == found }
+    }
+  }
+
   text = if parse_request(line) is some(selection) {
     @answer(selection) catch e { report.errors(e.messages()) + report.end_line }
   } else {
