@@ -1,6 +1,12 @@
 # Notes
 
 ## Open questions about the spec
+- **Should a file have to end with a mark, such as `end`?** One that the server has only part of is refused if it stops within a line. If it stops at a line's end, or is still empty, it's served without the missing limits. A mark would catch that, but every file would need it. Until then, publish a file by renaming it into place.
+- **How old may a check be when the set is printed?** The base is checked first, and slow or retried calls for the other two can take up to 40 s more. A base that's revised in that time is only seen by the next request. The alternative is to read again, or fail, after a slow reading.
+- **Is there a caching proxy in front of the server?** The tool sends `Cache-Control: no-cache` and trusts the response, even one whose `Age` says that it's a day old. Refusing those would catch some proxies that ignore the header.
+- **May an override add a tag that the base doesn't have?** Here it may. So a misspelled `Oven` becomes a new limit, and `oven` keeps the base's, with no warning.
+- **Should a set with no limits be an error?** Here a base file that has only its units is accepted. So is a limit that was joined to the end of the `units:` line, whose words then count as units.
+- **Is 5 s enough for a file?** It covers the whole download, so one of 16 MiB needs 3.4 MB/s, and on a slower link it always fails.
 - **Can a layer set just one end of a pair?** A refusal has to name "the layers that set each end", which hints that they can differ. But a limit line has to have two decimal numbers, so one layer always sets both. The rule about lines is followed: there's no mark for "keep the end from below", and a refusal names the same layer for each end.
 - **Where is the list of units declared?** The spec doesn't say. Here it's the first line of the base file, so engineers can add a unit without a new build.
 - **What is a revision?** Here it's the response's `ETag`, or its `Last-Modified` if it has none. If a revision changes and the content doesn't, the hashes still match, so the cached set is served, under the new revision.
@@ -12,7 +18,7 @@
 2. I never get stale limits. A set, cached or not, is served only after all three layers' revisions were checked in that same request, and a cached one only if all three content hashes still match.
 3. I never get a pair whose low is above its high. The refusal names the layer that set each end.
 4. A limit line is a tag, a declared unit and two decimal numbers. Anything else is refused, and never skipped or guessed at.
-5. If a layer is missing, cut short or changing, I get an error, and not limits from the other layers or from earlier.
+5. If a layer is missing, cut short or changing, I get an error, and not limits from the other layers or from earlier. The first open question has the one cut that can't be seen.
 
 ## Other rules
 - A tag, a product or a band is ASCII letters, digits, `.`, `_` and `-`, and begins with a letter or a digit. A unit is any word without a `#`. Letter case matters in all of them.

@@ -40,7 +40,7 @@ A limit line is `TAG UNIT LOW HIGH`. Every line needs its line ending, even the 
     units: C bar rpm
     oven.temp C 150 220
 
-The server has to send each file with an `ETag` or a `Last-Modified`, which is its revision. NOTES.md has the finer rules.
+The server has to send each file with an `ETag` or a `Last-Modified`, which is its revision. Publish a file by renaming it into place, since one that's only partly saved looks whole if it's empty or stops at a line's end. NOTES.md has the finer rules.
 
 ## What's proved, and what's tested
 Proved, from the server's responses to what's printed:
@@ -59,6 +59,6 @@ Only tested:
 - The order of the limits and of the conflicts.
 - Reading the command line, that every line of input is answered, that the process exits with its request's code, and exit codes 2 and 4.
 - That the cache does get reused, its two limits, and which set it drops.
-- Three files of the largest size, with a million tags, which take about a second and 400 MB.
+- Three files of the largest size, with a million tags, which take about a second and 400 MB. With 4.5 million different tags, a run by hand took 1.5 GB.
 
-No client can see a change that's made after its last check of that file. The next request sees it.
+A change that's made after a file's last check is only seen by the next request. If the server is slow, that check can be 40 s before the answer. A proxy that ignores `Cache-Control: no-cache` can hide a change for as long as it keeps its copy.
