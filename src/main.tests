@@ -9,12 +9,22 @@ with scenarios
 
 data StoredFile { revision: Int, contents: Text }
 
-shared type FileServer { files: Map<Text, StoredFile> = Map() }
+shared type FileServer {
+  files: Map<Text, StoredFile> = Map(),
+  calls: List<Text> = [],        // the paths that were asked for
+  ages: Map<Int, Text> = Map(),  // the Age header to send, by the number of earlier calls
+}
 
 FileServer is Peers {
   fn respond(edit self, request: PeerRequest) -> FakeResponse {
-    file = @files.get(request.route[1..].join("/")) else return FakeResponse { status: 404 }
-    FakeResponse { headers: [("etag", "r{file.revision}")], body: file.contents }
+    path = request.route[1..].join("/")
+    age = @ages.get(@calls.size)
+    @calls.push(path)
+
+    file = @files.get(path) else return FakeResponse { status: 404 }
+    var response = FakeResponse { headers: [("etag", "r{file.revision}")], body: file.contents }
+    if age is some(seconds) { response.headers.push(("Age", seconds)) }
+    response
   }
 }
 
@@ -31,6 +41,18 @@ fn with_plant(scene: fn()) {
   Peers.publish("temperature/hot", "vat C 0 6.5\n")
   variables: [Str] = ["LIMITS_URL={peer_address("limits")}"]
   scenarios.run(main, autostart: false, settings: variables, scene)
+}
+
+// Publishes the three files that `limits p t` reads.
+fn publish_layers(base: Str, product: Str = "", temperature: Str = "") {
+  Peers.publish("base", base)
+  Peers.publish("products/p", product)
+  Peers.publish("temperature/t", temperature)
+}
+
+// The answer for files that have each been published once by `publish_layers`.
+fn merged_answer(limit_lines: Str) -> Text {
+  "set merged\nrevision base r2\nrevision product r1\nrevision temperature r1\n{limit_lines}end\n"
 }
 
 const widget_when_hot = """
@@ -146,6 +168,29 @@ test "an unknown product doesn't get the base limits" {
   })
 }
 
+test "a response whose Age is 0 counts as a check" {
+  with_plant(() => {
+    publish_layers("units: C\noven C 150 220\n", "oven C 160 200\n")
+    for call in 0..6 { Peers.ages[call] = "0" }
+    expect run_command("p t")
+      == CommandResult { stdout: merged_answer("limit oven C 160 200 product\n") }
+  })
+}
+
+test "a proxy's stored copy is refused, and isn't asked for again" {
+  age = each("1", "86400", "soon")
+  with_plant(() => {
+    publish_layers("units: C\noven C 150 220\n", "oven C 160 200\n")
+    for call in [1, 4] { Peers.ages[call] = age }
+    expect run_command("p t") == CommandResult {
+      exit_code: 3,
+      stderr: "error: can't fetch the product layer: the response is a proxy's stored copy\n",
+    }
+
+    expect Peers.calls == ["base.limits", "products/p.limits"]
+  })
+}
+
 test "a server that doesn't answer is an error" {
   with_plant(() => {
     set_peer("limits", each(:down, :stall, :drop))
@@ -218,6 +263,19 @@ test "a request is answered while the input is still open, from the files as the
     expect ask(console, "widget hot").contains("limit oven C 170 190 product\n")
     console.close_input()
     expect console.wait_for_exit(1s) == 0
+  })
+}
+
+test "a stored copy fails a request even if its set is cached, and the set stays cached" {
+  with_plant(() => {
+    publish_layers("units: C\noven C 150 220\n", "oven C 160 200\n")
+    Peers.ages[11] = "30"  // This is the second request's last call.
+    answer = merged_answer("limit oven C 160 200 product\n")
+    expect run_command("", input: "p t\n".repeat(3)) == CommandResult {
+      stdout: answer
+        + "error: can't fetch the temperature layer: the response is a proxy's stored copy\nend\n"
+        + answer.replace("set merged", "set cached"),
+    }
   })
 }
 
