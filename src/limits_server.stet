@@ -46,6 +46,11 @@ spec fn stated_revision(response: web.Response) -> Str? {
   none
 }
 
+// Whether any of its Age headers is other than 0, in any encoding.
+spec fn admits_age(response: web.Response) -> Bool {
+  any field in response.headers.raw() { field.0.equals_no_case_ascii("age") and field.1 != "0" }
+}
+
 // This never asks for a 304. Many servers make a revision from a file's size and its time in whole
 // seconds, so only the content shows for certain that the file is the same.
 fn Server.fetch(self, layer: Layer, selection: Selection) -> File fails Unavailable {
@@ -167,6 +172,13 @@ pub fn Server.current(self, selection: Selection) -> Snapshot fails Unavailable 
   claim if succeeds {
     readings = Server.fetch_all.calls
     readings.size >= 2 and readings[readings.size - 2].result == result
+  }
+
+  // Nothing comes of a request in which any response said that it was a stored copy.
+  claim if succeeds {
+    every web.Client.send returned sent {
+      if sent is :response(response) { not admits_age(response) }
+    }
   }
 
   // A file that couldn't be fetched ends the request.

@@ -111,3 +111,36 @@ test "a cached set isn't served if a file may be cut short, or has no revision" 
   expect printed[0].starts_with("set merged\n")
   expect printed[1] == "error: can't fetch the temperature layer: {reason}\nend\n"
 }
+
+const stored_product =
+  "error: can't fetch the product layer: the response is a proxy's stored copy\nend\n"
+
+test "no set is served if any one of a request's responses has an Age other than 0" {
+  (call, age) =
+    (each(0..calls_per_request), each("Age: 1", "aGE:", "Age: 0\r\nAge: 7", "Age: 0, 7"))
+  printed = answers(["widget hot", "widget hot"], (earlier, path) => {
+    header = if earlier == calls_per_request + call { age } else { "Age:  0 " }
+    file_at(path).replace("etag:", "{header}\r\netag:")
+  })
+
+  layer = ["base", "product", "temperature"][call % 3]
+  expect printed[0].starts_with("set merged\n")
+  expect printed[1] == stored_product.replace("product", layer)
+}
+
+test "a stored copy isn't asked for again, whatever else is wrong with it" {
+  status = each(200, 404, 429, 503)
+  rest = each(
+    "content-length: 0\r\n\r\n",
+    "content-length: 9\r\n\r\n# cut",
+    "content-length: 99999999\r\n\r\n",
+    "\r\n# no length\n",
+  )
+  var requests = 0
+  printed = answers(["widget hot"], (earlier, path) => {
+    requests += 1
+    if earlier == 1 { "HTTP/1.1 {status} X\r\nage: 30\r\n{rest}" } else { file_at(path) }
+  })
+
+  expect printed == [stored_product] and requests == 2
+}
