@@ -3,7 +3,6 @@
 ## Open questions about the spec
 - **Should a file have to end with a mark, such as `end`?** One that the server has only part of is refused if it stops within a line. If it stops at a line's end, or is still empty, it's served without the missing limits. A mark would catch that, but every file would need it. Until then, publish a file by renaming it into place.
 - **How old may a check be when the set is printed?** The base is checked first, and slow or retried calls for the other two can take up to 40 s more. A base that's revised in that time is only seen by the next request. The alternative is to read again, or fail, after a slow reading.
-- **Is there a caching proxy in front of the server?** The tool sends `Cache-Control: no-cache` and trusts the response, even one whose `Age` says that it's a day old. Refusing those would catch some proxies that ignore the header.
 - **May an override add a tag that the base doesn't have?** Here it may. So a misspelled `Oven` becomes a new limit, and `oven` keeps the base's, with no warning.
 - **Should a set with no limits be an error?** Here a base file that has only its units is accepted. So is a limit that was joined to the end of the `units:` line, whose words then count as units.
 - **Is 5 s enough for a file?** It covers the whole download, so one of 16 MiB needs 3.4 MB/s, and on a slower link it always fails.
@@ -19,6 +18,7 @@
 3. I never get a pair whose low is above its high. The refusal names the layer that set each end.
 4. A limit line is a tag, a declared unit and two decimal numbers. Anything else is refused, and never skipped or guessed at.
 5. If a layer is missing, cut short or changing, I get an error, and not limits from the other layers or from earlier. The first open question has the one cut that can't be seen.
+6. I never get limits from a response that says it's a stored copy.
 
 ## Other rules
 - A tag, a product or a band is ASCII letters, digits, `.`, `_` and `-`, and begins with a letter or a digit. A unit is any word without a `#`. Letter case matters in all of them.
@@ -30,5 +30,6 @@
 - A refusal names the first bad line, or if there's none, every conflict.
 - Limits are printed in the order that their tags first appear, from the base up. Control characters from the server are replaced.
 - A file counts only with status 200 and a length or chunks. Redirects aren't followed.
+- A response is a proxy's stored copy if any of its `Age` headers is other than exactly `0`, even an empty or unreadable one. Whatever its status, it isn't retried, and the request fails, cached set or not.
 - A call that's lost, takes over 5 s or finds the server busy is tried up to three times. If four readings have no two in a row that agree, the request fails.
 - The cache holds up to 64 sets, from up to 64 MiB of files, and drops the one that was used longest ago.

@@ -44,7 +44,7 @@ The server has to send each file with an `ETag` or a `Last-Modified`, which is i
 
 ## What's proved, and what's tested
 Proved, from the server's responses to what's printed:
-- **Fetching.** A request's files are its last reading, and the reading before it found the same revisions and contents. Each file is the body of a 200 response whose end was marked, to a call for that layer's path, and has that response's revision. Fetching fails only if a file can't be fetched, or if four readings have no two in a row that agree.
+- **Fetching.** A request's files are its last reading, and the reading before it found the same revisions and contents. Each file is the body of a 200 response whose end was marked, to a call for that layer's path, and has that response's revision. No response that the client returned in that request had an `Age` other than 0. Fetching fails only if a file can't be fetched, or if four readings have no two in a row that agree.
 - **Reading.** Each layer's limits are just what the lines of its own file say, and only blank lines and comments are skipped. A limit line is accepted exactly when it's a plain name, a declared unit and two decimal numbers that fit. Files are refused exactly when the units aren't declared, a line is bad or has no ending, or a tag is set twice, and the refusal gives the first such line.
 - **Merging.** A merged set has exactly the tags that its layers define, each with the limit and the layer of the most specific one. It never has a low above its high. A merge is refused exactly when it would have one, or when the layers give a tag different units. The refusal has every such conflict and no other, each with the limits that clash and their layers.
 - **The cache.** Cached or not, an answer's set is what merging the three files of that same request gives, unless two different files have the same SHA-256 hash.
@@ -54,11 +54,11 @@ Proved, from the server's responses to what's printed:
 The proofs start at the responses that Stet's HTTP client returns, and are about calls that finish. They don't rule out a crash, such as running out of memory.
 
 Only tested:
-- How the three paths are spelled below `LIMITS_URL`, the retries, and that a body which breaks off is noticed. The tests also change a layer, or fail a call, partway through a request.
+- How the three paths are spelled below `LIMITS_URL`, the retries, that a stored copy isn't retried, and that a body which breaks off is noticed. The tests also change a layer, or fail a call, partway through a request.
 - The words within a printed line: the order of a limit's fields, that its numbers read back exactly, and an error's reason, layers and line numbers. Whole sessions are compared, to the letter, with a model that has no cache.
 - The order of the limits and of the conflicts.
 - Reading the command line, that every line of input is answered, that the process exits with its request's code, and exit codes 2 and 4.
 - That the cache does get reused, its two limits, and which set it drops.
 - Three files of the largest size, with a million tags, which take about a second and 400 MB. With 4.5 million different tags, a run by hand took 1.5 GB.
 
-A change that's made after a file's last check is only seen by the next request. If the server is slow, that check can be 40 s before the answer. A proxy that ignores `Cache-Control: no-cache` can hide a change for as long as it keeps its copy.
+A change that's made after a file's last check is only seen by the next request. If the server is slow, that check can be 40 s before the answer. A response with any `Age` other than 0 is refused as a proxy's stored copy. But a proxy that ignores `Cache-Control: no-cache` and sends no `Age` can still hide a change, for as long as it keeps its copy.

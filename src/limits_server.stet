@@ -1,7 +1,8 @@
 // Fetches the layers' files, with their revisions, from the server that the engineers keep them on.
-import web
+import web { Http }
 import ./layers { Layer, PerLayer }
 import ./limit_line
+import ./tries { HeadersFirst, admits_age }
 
 pub type Name = Text where limit_line.is_name(it), "has to be a plain name, such as widget-2"
 
@@ -11,13 +12,23 @@ pub data Selection { product: Name, band: Name }
 // What the server had for one selection.
 pub data Snapshot { revisions: PerLayer<Text>, contents: PerLayer<List<u8>> }
 
-pub type FetchProblem = no_response(Text) | status(u16) | too_large | no_length | no_revision
+pub type FetchProblem =
+  | no_response(Text)
+  | stored_copy
+  | status(u16)
+  | too_large
+  | no_length
+  | no_revision
+
 pub data Unavailable { layer: Layer, problem: FetchProblem }
 
 // `layer` differed between the last two readings.
 pub data KeepsChanging { layer: Layer }
 
 const max_readings = 4
+
+// How long each try has, from connecting to the file's last byte.
+const time_per_try = 5s
 
 // This keeps a wrong file from filling a station's memory. It has room for a million tags.
 pub const max_file_mib = 16
@@ -26,7 +37,7 @@ pub type Server { api: web.Client }
 
 pub fn at(url: Url) -> Server {
   retry = web.Retry { max_attempts: 3, time_limit: 20s }
-  Server { api: web.Client { site: web.site(url), timeout: 5s, retry } }
+  Server { api: web.Client { site: web.site(url), timeout: time_per_try, retry } }
 }
 
 data File { revision: Text, contents: List<u8> }
@@ -46,9 +57,9 @@ spec fn stated_revision(response: web.Response) -> Str? {
   none
 }
 
-// Whether any of its Age headers is other than 0, in any encoding.
-spec fn admits_age(response: web.Response) -> Bool {
-  any field in response.headers.raw() { field.0.equals_no_case_ascii("age") and field.1 != "0" }
+spec fn says_stored(sent: web.SendResult) -> Bool {
+  opaque
+  sent is :response(response) and admits_age(response)
 }
 
 // This never asks for a 304. Many servers make a revision from a file's size and its time in whole
@@ -65,11 +76,13 @@ fn Server.fetch(self, layer: Layer, selection: Selection) -> File fails Unavaila
       and not (request.truncate_body or request.status_only)
   }
 
-  // A file is taken exactly when the response is a 200 with a marked end and a revision.
+  // A file is taken exactly when the response is a 200 with a marked end and a revision, and
+  // isn't a stored copy.
   claim succeeds
     == (last web.Client.send returned :response(response)
       and response.status == 200
       and not response.maybe_truncated
+      and not admits_age(response)
       and stated_revision(response) is not none)
 
   claim if succeeds {
@@ -79,13 +92,18 @@ fn Server.fetch(self, layer: Layer, selection: Selection) -> File fails Unavaila
   }
 
   claim if fails Unavailable(failure) { failure.layer == layer }
+  claim (fails Unavailable { problem: :stored_copy, .. })
+    == (last web.Client.send returned :response(response) and admits_age(response))
 
   // The header keeps a proxy from answering with a copy that it hasn't checked.
   call = web.Request { headers: [("cache-control", "no-cache")], max_body: max_file_mib << 20 }
-  sent = @api.send(path_of(layer, selection), call)
+  sent = with Http = HeadersFirst { time_limit: time_per_try } {
+    @api.send(path_of(layer, selection), call)
+  }
 
   if sent is :too_large(200, :body) { fail Unavailable { layer, problem: :too_large } }
   :response(response) = sent else fail Unavailable { layer, problem: :no_response(sent.describe()) }
+  if tries.is_stored_copy(response) { fail Unavailable { layer, problem: :stored_copy } }
   if response.status != 200 {
     fail Unavailable { layer, problem: :status(response.status) }
   }
@@ -104,6 +122,10 @@ fn revision_of(response: web.Response) -> Text? {
 }
 
 fn Server.fetch_all(self, selection: Selection) -> Snapshot fails Unavailable {
+  claim if succeeds {
+    every web.Client.send returned sent { not says_stored(sent) }
+  }
+
   claim if succeeds {
     any Server.fetch(_, layer, asked) returned file {
       layer == :base
@@ -176,9 +198,7 @@ pub fn Server.current(self, selection: Selection) -> Snapshot fails Unavailable 
 
   // Nothing comes of a request in which any response said that it was a stored copy.
   claim if succeeds {
-    every web.Client.send returned sent {
-      if sent is :response(response) { not admits_age(response) }
-    }
+    every web.Client.send returned sent { not says_stored(sent) }
   }
 
   // A file that couldn't be fetched ends the request.
