@@ -84,6 +84,50 @@ test "a refusal names every conflict, and prints no limits" {
   })
 }
 
+test "an override in another letter case is refused, and not served as a second limit" {
+  with_plant(() => {
+    publish_layers("units: C\noven C 150 220\n", "Oven C 160 200\n")
+    expect run_command("p t") == CommandResult {
+      exit_code: 1,
+      stderr: "error: Oven: spelling (product line 1) differs only in letter case from oven (base line 2)\n",
+    }
+  })
+}
+
+test "each later spelling is named against the first, before its other conflicts" {
+  with_plant(() => {
+    publish_layers(
+      "units: C\noven C 150 220\ntank C 9 1\n",
+      "Oven C 200 160\n",
+      "OVEN C 1 2\noven C 140 210\n",
+    )
+    expect run_command("p t") == CommandResult {
+      exit_code: 1,
+      stderr: """
+        error: tank: low 9 (base line 3) is above high 1 (base line 3)
+        error: Oven: spelling (product line 1) differs only in letter case from oven (temperature line 2)
+        error: Oven: low 200 (product line 1) is above high 160 (product line 1)
+        error: OVEN: spelling (temperature line 1) differs only in letter case from oven (temperature line 2)
+
+        """,
+    }
+  })
+}
+
+test "two tags in one file have to differ in more than letter case" {
+  with_plant(() => {
+    publish_layers("units: C\nt1 C 1 2\nt-1 C 3 4\n")
+    expect run_command("p t")
+      == CommandResult { stdout: merged_answer("limit t1 C 1 2 base\nlimit t-1 C 3 4 base\n") }
+
+    publish_layers("units: C\nt1 C 1 2\nT1 C 3 4\n")
+    expect run_command("p t") == CommandResult {
+      exit_code: 1,
+      stderr: "error: T1: spelling (base line 3) differs only in letter case from t1 (base line 2)\n",
+    }
+  })
+}
+
 test "a bad line is refused, with its place and the reason" {
   (line, reason) = each(
     ("oven C 1", "expected the 4 fields TAG UNIT LOW HIGH, but found 3"),
