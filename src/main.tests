@@ -327,7 +327,14 @@ test "a stored copy fails a request even if its set is cached, and the set stays
 // There are few tags, units and numbers, so that the layers often overlap and conflict, and a file
 // often goes back to what it was before.
 
-type ModelTag = a | b | c
+table ModelTag | spelling: Str | meant: Str {
+  oven         | "oven"        | "oven"
+  vat          | "vat"         | "vat"
+  fan          | "fan"         | "fan"
+  oven_title   | "Oven"        | "oven"
+  oven_mixed   | "ovEN"        | "oven"
+}
+
 type ModelNumber = Int where -1 <= it <= 1
 type ModelProduct = widget | gadget
 type ModelBand = hot | cold
@@ -348,7 +355,7 @@ fn model_line(pair: ModelPair) -> ModelLine {
 }
 
 fn publish_model(file: ModelFile, lines: Map<ModelTag, ModelLine>) {
-  text = lines.map((tag, line) => "{tag} {line.unit} {line.low} {line.high}\n").join("")
+  text = lines.map((tag, line) => "{tag.spelling} {line.unit} {line.low} {line.high}\n").join("")
   match file {
     :base => Peers.publish("base", "units: C bar\n{text}")
     :product(product) => Peers.publish("products/{product}", text)
@@ -378,10 +385,19 @@ fn model_answer(files: ModelFiles, product: ModelProduct, band: ModelBand) -> Te
     }
   }
 
-  for tag, defined in sources {
+  for model_tag, defined in sources {
+    tag = model_tag.spelling
     winner = defined[defined.size - 1]
     ModelLine { unit, low, high } = winner.line
     answer.add("limit {tag} {unit} {low} {high} {winner.layer}\n")
+    first = sources.keys().filter(other => other.meant == model_tag.meant)[0]
+    if first != model_tag {
+      first_place = sources[first][sources[first].size - 1].place()
+      errors.add(
+        "error: {tag}: spelling ({winner.place()}) differs only in letter case from {first.spelling} ({first_place})\n"
+      )
+    }
+
     if low > high {
       errors.add(
         "error: {tag}: low {low} ({winner.place()}) is above high {high} ({winner.place()})\n"

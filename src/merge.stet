@@ -5,12 +5,19 @@ import ./layers { Limit, LimitsByTag, PerLayer }
 // base up.
 pub type MergedSet { pub readonly limits: LimitsByTag }
   claim every _, limit in @limits { limit.low <= limit.high }
+  claim every tag, _ in @limits {
+    every other, _ in @limits { not looks_alike(tag, other) }
+  }
 
 pub type Conflict =
   | low_above_high(tag: Text, limit: Limit)
   | different_units(tag: Text, overridden: Limit, winner: Limit)
 
 pub data Refusal { conflicts: List<Conflict> }
+
+spec fn looks_alike(tag: Text, other: Text) -> Bool {
+  tag != other and tag.lower_ascii() == other.lower_ascii()
+}
 
 spec fn most_specific(layers: PerLayer<LimitsByTag>, tag: Text) -> Limit? {
   layers.temperature.get(tag) else layers.product.get(tag) else layers.base.get(tag)
