@@ -40,13 +40,15 @@ A limit line is `TAG UNIT LOW HIGH`. Every line needs its line ending, even the 
     units: C bar rpm
     oven.temp C 150 220
 
+An override may add a tag. One that differs from another only in letter case, such as `Oven.temp`, is refused. Any other misspelling can't be told from a new tag, so it's served as one, and the real tag keeps its limit from the layer below.
+
 The server has to send each file with an `ETag` or a `Last-Modified`, which is its revision. Publish a file by renaming it into place, since one that's only partly saved looks whole if it's empty or stops at a line's end. NOTES.md has the finer rules.
 
 ## What's proved, and what's tested
 Proved, from the server's responses to what's printed:
 - **Fetching.** A request's files are its last reading, and the reading before it found the same revisions and contents. Each file is the body of a 200 response whose end was marked, to a call for that layer's path, and has that response's revision. No response that the client returned in that request had an `Age` other than 0. Fetching fails only if a file can't be fetched, or if four readings have no two in a row that agree.
 - **Reading.** Each layer's limits are just what the lines of its own file say, and only blank lines and comments are skipped. A limit line is accepted exactly when it's a plain name, a declared unit and two decimal numbers that fit. Files are refused exactly when the units aren't declared, a line is bad or has no ending, or a tag is set twice, and the refusal gives the first such line.
-- **Merging.** A merged set has exactly the tags that its layers define, each with the limit and the layer of the most specific one. It never has a low above its high. A merge is refused exactly when it would have one, or when the layers give a tag different units. The refusal has every such conflict and no other, each with the limits that clash and their layers.
+- **Merging.** A merged set has exactly the tags that its layers define, each with the limit and the layer of the most specific one. It never has a low above its high, or two tags that differ only in letter case. A merge is refused exactly when it would have either, or when the layers give a tag different units. The refusal has every such conflict and no other, each with the limits that clash and their layers.
 - **The cache.** Cached or not, an answer's set is what merging the three files of that same request gives, unless two different files have the same SHA-256 hash.
 - **Printing.** An answer has one line for each revision and each limit of its set, and no other limit. Apart from its help, standard output gets only an answer that was made in the same request, or lines that begin with `error: ` and then `end`. A request that fails prints no limits, and a refusal has a line for each conflict.
 - **Exit codes.** Unless its output is lost, a single request's code is 0 exactly when it printed an answer, 1 when it was refused, and 3 when the files couldn't be had.
@@ -56,7 +58,7 @@ The proofs start at the responses that Stet's HTTP client returns, and are about
 Only tested:
 - How the three paths are spelled below `LIMITS_URL`, the retries, that a stored copy isn't retried, and that a body which breaks off is noticed. The tests also change a layer, or fail a call, partway through a request.
 - The words within a printed line: the order of a limit's fields, that its numbers read back exactly, and an error's reason, layers and line numbers. Whole sessions are compared, to the letter, with a model that has no cache.
-- The order of the limits and of the conflicts.
+- The order of the limits and of the conflicts, that no conflict is listed twice, and which of two spellings in one file counts as the first.
 - Reading the command line, that every line of input is answered, that the process exits with its request's code, and exit codes 2 and 4.
 - That the cache does get reused, its two limits, and which set it drops.
 - Three files of the largest size, with a million tags, which take about a second and 400 MB. With 4.5 million different tags, a run by hand took 1.5 GB.

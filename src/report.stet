@@ -87,6 +87,11 @@ fn place(layer: Layer, line_number: Int) -> Text { "{layer} line {line_number}" 
 
 pub fn conflict(found: Conflict) -> Text {
   match found {
+    :different_case(tag, limit, first_tag, first) => {
+      source = place(limit.layer, limit.line_number)
+      first_source = place(first.layer, first.line_number)
+      "{tag}: spelling ({source}) differs only in letter case from {first_tag} ({first_source})"
+    }
     :low_above_high(tag, limit) => {
       source = place(limit.layer, limit.line_number)
       "{tag}: low {number(limit.low)} ({source}) is above high {number(limit.high)} ({source})"

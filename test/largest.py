@@ -20,6 +20,7 @@ FILES = {
     "/products/big.limits": full_file("", range(TAGS // 2), 800),
     "/temperature/hot.limits": full_file("", range(TAGS // 4), 700),
     "/products/plain.limits": full_file("", [], 0),
+    "/products/capitals.limits": full_file("", range(TAGS), 800).upper(),
     "/products/too-big.limits": b"#" * (MAX_FILE_BYTES + 1),
 }
 
@@ -45,14 +46,14 @@ threading.Thread(target=server.serve_forever, daemon=True).start()
 
 run = subprocess.run(
     [os.environ["PROGRAM"]],
-    input="big hot\ntoo-big hot\nbig hot\nplain hot\nbig hot\n",
+    input="big hot\ntoo-big hot\nbig hot\nplain hot\nbig hot\ncapitals hot\n",
     env={**os.environ, "LIMITS_URL": os.environ["URL"]},
     capture_output=True,
     text=True,
     timeout=120,
     check=True,
 )
-first, too_big, again, plain, dropped, rest = run.stdout.split("end\n")
+first, too_big, again, plain, dropped, capitals, rest = run.stdout.split("end\n")
 
 
 def winner(tag):
@@ -68,4 +69,15 @@ assert again == "set cached\n" + expected, again[:500]
 # Two sets of this size are from more than 64 MiB of files, so the second pushes the first out.
 assert plain.startswith("set merged\n") and " product\n" not in plain, plain[:500]
 assert dropped == first, dropped[:500]
+
+
+def winning_place(tag):
+    return f"temperature line {tag + 1}" if tag < TAGS // 4 else f"base line {tag + 2}"
+
+
+assert capitals == "".join(
+    f"error: T{tag:06}: spelling (product line {tag + 1}) differs only in letter case"
+    f" from t{tag:06} ({winning_place(tag)})\n"
+    for tag in range(TAGS)
+), capitals[:500]
 assert rest == "" and run.stderr == "", run.stderr
