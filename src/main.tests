@@ -195,6 +195,29 @@ test "a unit that's been commented out isn't declared" {
   })
 }
 
+test "a limit that's joined to the units line is refused, by its first number" {
+  (base, line_number, number) = each(
+    ("units: C bar oven C 150 220\nfeed bar 1.5 4\n", 1, "150"),
+    ("# plant\nunits: C bar oven C -20.5 220\nfeed bar 1.5 4\n", 2, "-20.5"),
+    ("units: C 99999999999999999999\noven C 1 2\n", 1, "99999999999999999999"),
+  )
+  with_plant(() => {
+    publish_layers(base)
+    expect run_command("p t") == CommandResult {
+      exit_code: 1,
+      stderr: "error: base line {line_number}: '{number}' is a number, so it can't be a unit\n",
+    }
+  })
+}
+
+test "a unit may have digits, and differ from another only in letter case" {
+  with_plant(() => {
+    publish_layers("units: 1/min m3 mV MV\n", temperature: "fan 1/min 100 900\n")
+    expect run_command("p t")
+      == CommandResult { stdout: merged_answer("limit fan 1/min 100 900 temperature\n") }
+  })
+}
+
 test "the server's control characters aren't printed" {
   with_plant(() => {
     Peers.publish("base", "units: C \u{1b}[2J\nfan \u{1b}[2J 1 2\n")
