@@ -135,3 +135,12 @@ test "no word after a # is a unit, however it's spaced" {
     files("units: C{before}#{after}psi kPa\n", "feed {each("psi", "kPa")} 1 2\n")
   ) fails BadLine { layer: :base, line_number: 1, .. }
 }
+
+test "a limit can't be joined to the units, whatever its numbers" (low: Number, high: Number) {
+  (gap, rest) = (each(" ", "\t", ""), each("", " psi"))
+  expect parse(files("units: C bar{gap}oven C {low} {high}{rest}\nvat C 1 2\n")) fails BadLine {
+    layer: :base,
+    line_number: 1,
+    ..,
+  }
+}
