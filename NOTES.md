@@ -3,7 +3,7 @@
 ## Open questions about the spec
 - **Should a file have to end with a mark, such as `end`?** One that the server has only part of is refused if it stops within a line. If it stops at a line's end, or is still empty, it's served without the missing limits. A mark would catch that, but every file would need it. Until then, publish a file by renaming it into place.
 - **How old may a check be when the set is printed?** The base is checked first, and slow or retried calls for the other two can take up to 40 s more. A base that's revised in that time is only seen by the next request. The alternative is to read again, or fail, after a slow reading.
-- **Should a set with no limits be an error?** Here a base file that has only its units is accepted. So is a limit that was joined to the end of the `units:` line, whose words then count as units.
+- **Should a set with no limits be an error?** Here a base file that has only its units is accepted.
 - **Is 5 s enough for a file?** It covers the whole download, so one of 16 MiB needs 3.4 MB/s, and on a slower link it always fails.
 - **Can a layer set just one end of a pair?** A refusal has to name "the layers that set each end", which hints that they can differ. But a limit line has to have two decimal numbers, so one layer always sets both. The rule about lines is followed: there's no mark for "keep the end from below", and a refusal names the same layer for each end.
 - **Where is the list of units declared?** The spec doesn't say. Here it's the first line of the base file, so engineers can add a unit without a new build.
@@ -19,15 +19,17 @@
 5. If a layer is missing, cut short or changing, I get an error, and not limits from the other layers or from earlier. The first open question has the one cut that can't be seen.
 6. I never get limits from a response that says it's a stored copy.
 7. I never get a set that has two tags which differ only in letter case.
+8. No limit is ever read as units.
 
 ## Other rules
-- A tag, a product or a band is ASCII letters, digits, `.`, `_` and `-`, and begins with a letter or a digit. A unit is any word without a `#`. Letter case matters in all of them, so `mV` and `MV` are two units.
+- A tag, a product or a band is ASCII letters, digits, `.`, `_` and `-`, and begins with a letter or a digit. A unit is any word that has no `#` and doesn't have the form of a number, however large or long. So `1/min` and `m3` are units, and `1` isn't. Letter case matters in all of them, so `mV` and `MV` are two units.
 - A number is digits, with an optional sign and an optional point that has digits on both sides. One that needs more than 9 decimal places, or is outside -9,223,372,036.854775808 to 9,223,372,036.854775807, is refused and never rounded. It's printed without trailing zeros.
 - A file is UTF-8, of at most 16 MiB, and its lines end with LF or CR LF. So does the last, since a file that stops within a line may be only partly saved. Any other line break (a lone CR, VT, FF, U+0085, U+2028 or U+2029) is refused, even in a comment. A comment can't follow a limit, or the units, on the same line.
 - A tag can't be set twice in one file. A product or a band may add a tag that the base doesn't have.
 - Two tags that differ only in letter case are a conflict, in one file or two. Each later spelling gets one line, against the spelling that appears first from the base up, with the lines that win for each.
 - A product or a band with no overrides still needs a file, which may be empty. A missing one is an error, so that a misspelled product doesn't get the base limits.
 - Low may equal high. A pair whose low is above its high is no error if a more specific layer overrides it.
+- A `units:` line is refused for its `#`, or if it has none, for its first number.
 - A refusal names the first bad line, or if there's none, every conflict. Those come in the order of their tags, and a tag's spelling comes before its other conflicts.
 - Limits are printed in the order that their tags first appear, from the base up. Control characters from the server are replaced.
 - A file counts only with status 200 and a length or chunks. Redirects aren't followed.

@@ -25,6 +25,7 @@ pub type LineProblem =
   | no_line_ending
   | units_expected
   | comment_after_units
+  | number_as_unit(Text)
   | bad_limit(LineError)
   | repeated_tag(tag: Text, first_line_number: Int)
 
@@ -64,6 +65,7 @@ spec fn declares_units(line: [u8]) -> Bool {
     and line.word_list().size >= 2
     and line.word_list()[0] == "units:"
     and not line.has('#')
+    and every word in line.word_list()[1..] { not limit_line.spells_decimal(word) }
 }
 
 spec fn is_limit_line(line: [u8], units: Set<Text>) -> Bool {
@@ -204,7 +206,13 @@ fn read_declaration(lines: [[u8]]) -> Declaration fails BadLine {
       fail BadLine { layer: :base, line_number, problem: :comment_after_units }
     }
 
-    return Declaration { units: Set.of(fields[1..].map(unit => Text(unit))), line_number }
+    // A limit that was joined to this line would otherwise pass for more units.
+    units = fields[1..]
+    if units.first_where(limit_line.is_decimal) is some(number) {
+      fail BadLine { layer: :base, line_number, problem: :number_as_unit(number) }
+    }
+
+    return Declaration { units: Set.of(units.map(unit => Text(unit))), line_number }
   }
 
   fail BadLine { layer: :base, line_number: 1, problem: :units_expected }

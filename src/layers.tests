@@ -144,3 +144,24 @@ test "a limit can't be joined to the units, whatever its numbers" (low: Number, 
     ..,
   }
 }
+
+test "no decimal number is a unit, whether or not a limit could have it" {
+  number: Text = each("1", "+0", "-007.50", "0.0000000001", "9".repeat(400))
+  expect parse(files("units: {number} C 2\n")) fails BadLine {
+    layer: :base,
+    line_number: 1,
+    problem: :number_as_unit(word),
+  } and word == number
+}
+
+test "a word that's only like a number is a unit" {
+  unit = each("1e3", ".5", "5.", "-", "1,5", "0-10")
+  expect parse(files("units: {unit}\noven {unit} 1 2\n")).base["oven"].unit == unit
+}
+
+test "a # on the units line is named before any number" {
+  expect parse(files(each("units: C 5 # old\n", "units: C # since 2020\n"))) fails BadLine {
+    problem: :comment_after_units,
+    ..,
+  }
+}

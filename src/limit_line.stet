@@ -50,7 +50,7 @@ fn is_digits(text: Str) -> Bool {
 }
 
 // This is stricter than `Number.read`, which also takes `1e3`, `.5` and `5.`.
-fn is_decimal(word: Str) -> Bool {
+pub fn is_decimal(word: Str) -> Bool {
   claim result == spells_decimal(word)
 
   unsigned = word.strip_prefix("-") else word.strip_prefix("+") else word

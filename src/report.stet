@@ -118,6 +118,7 @@ fn line_problem(problem: LineProblem) -> Text {
     :no_line_ending => "the last line has no line ending, so the file may have been cut short"
     :units_expected => "the file has to begin by declaring its units, as in 'units: C bar'"
     :comment_after_units => "a comment can't follow the units, and a unit can't have a '#'"
+    :number_as_unit(word) => "'{word}' is a number, so it can't be a unit"
     :bad_limit(error) => line_error(error)
     :repeated_tag(tag, first) => "{tag} is already set on line {first}"
   }
