@@ -218,6 +218,16 @@ test "a unit may have digits, and differ from another only in letter case" {
   })
 }
 
+test "a set with no limits is refused, each time that it's asked for" {
+  with_plant(() => {
+    publish_layers("units: C bar\n", "# nothing yet\n")
+    refusal = "error: the three layers define no limits\n"
+    expect run_command("p t") == CommandResult { exit_code: 1, stderr: refusal }
+    expect run_command("", input: "p t\np t\n")
+      == CommandResult { stdout: "{refusal}end\n".repeat(2) }
+  })
+}
+
 test "the server's control characters aren't printed" {
   with_plant(() => {
     Peers.publish("base", "units: C \u{1b}[2J\nfan \u{1b}[2J 1 2\n")
