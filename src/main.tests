@@ -444,6 +444,7 @@ fn model_answer(files: ModelFiles, product: ModelProduct, band: ModelBand) -> Te
     }
   }
 
+  if sources.is_empty() { errors.add("error: the three layers define no limits\n") }
   (if errors.is_empty() { answer } else { errors }) + "end\n"
 }
 

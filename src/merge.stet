@@ -4,6 +4,7 @@ import ./layers { Limit, LimitsByTag, PerLayer }
 // Limits that are fit to serve. The tags are in the order that the layers first name them, from the
 // base up.
 pub type MergedSet { pub readonly limits: LimitsByTag }
+  claim not @limits.is_empty()
   claim every _, limit in @limits { limit.low <= limit.high }
   claim every tag, _ in @limits {
     every other, _ in @limits { not looks_alike(tag, other) }
