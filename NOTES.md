@@ -3,7 +3,6 @@
 ## Open questions about the spec
 - **Should a file have to end with a mark, such as `end`?** One that the server has only part of is refused if it stops within a line. If it stops at a line's end, or is still empty, it's served without the missing limits. A mark would catch that, but every file would need it. Until then, publish a file by renaming it into place.
 - **How old may a check be when the set is printed?** The base is checked first, and slow or retried calls for the other two can take up to 40 s more. A base that's revised in that time is only seen by the next request. The alternative is to read again, or fail, after a slow reading.
-- **Should a set with no limits be an error?** Here a base file that has only its units is accepted.
 - **Is 5 s enough for a file?** It covers the whole download, so one of 16 MiB needs 3.4 MB/s, and on a slower link it always fails.
 - **Can a layer set just one end of a pair?** A refusal has to name "the layers that set each end", which hints that they can differ. But a limit line has to have two decimal numbers, so one layer always sets both. The rule about lines is followed: there's no mark for "keep the end from below", and a refusal names the same layer for each end.
 - **Where is the list of units declared?** The spec doesn't say. Here it's the first line of the base file, so engineers can add a unit without a new build.
@@ -18,7 +17,7 @@
 4. A limit line is a tag, a declared unit and two decimal numbers. Anything else is refused, and never skipped or guessed at.
 5. If a layer is missing, cut short or changing, I get an error, and not limits from the other layers or from earlier. The first open question has the one cut that can't be seen.
 6. I never get limits from a response that says it's a stored copy.
-7. I never get a set that has two tags which differ only in letter case.
+7. I never get a set that's empty, or that has two tags which differ only in letter case.
 8. No limit is ever read as units.
 
 ## Other rules
@@ -28,6 +27,7 @@
 - A tag can't be set twice in one file. A product or a band may add a tag that the base doesn't have.
 - Two tags that differ only in letter case are a conflict, in one file or two. Each later spelling gets one line, against the spelling that appears first from the base up, with the lines that win for each.
 - A product or a band with no overrides still needs a file, which may be empty. A missing one is an error, so that a misspelled product doesn't get the base limits.
+- A set with no limits is refused. One limit in any layer is enough.
 - Low may equal high. A pair whose low is above its high is no error if a more specific layer overrides it.
 - A `units:` line is refused for its `#`, or if it has none, for its first number.
 - A refusal names the first bad line, or if there's none, every conflict. Those come in the order of their tags, and a tag's spelling comes before its other conflicts.

@@ -18,7 +18,7 @@
     $ tmp/limits gadget hot
     error: oven.temp: low 210 (product line 1) is above high 190 (product line 1)
 
-It exits with 1 for a bad line or a conflict, 2 for a wrong command line or `LIMITS_URL`, 3 if a layer can't be fetched or keeps changing, and 4 if its own input or output fails. Errors go to standard error.
+It exits with 1 for a bad line, a conflict or a set with no limits, 2 for a wrong command line or `LIMITS_URL`, 3 if a layer can't be fetched or keeps changing, and 4 if its own input or output fails. Errors go to standard error.
 
 **To use the cache,** a console starts `limits` with no arguments, keeps it running, and writes a line for each request:
 
@@ -48,7 +48,7 @@ The server has to send each file with an `ETag` or a `Last-Modified`, which is i
 Proved, from the server's responses to what's printed:
 - **Fetching.** A request's files are its last reading, and the reading before it found the same revisions and contents. Each file is the body of a 200 response whose end was marked, to a call for that layer's path, and has that response's revision. No response that the client returned in that request had an `Age` other than 0. Fetching fails only if a file can't be fetched, or if four readings have no two in a row that agree.
 - **Reading.** Each layer's limits are just what the lines of its own file say, and only blank lines and comments are skipped. A limit line is accepted exactly when it's a plain name, a declared unit and two decimal numbers that fit. No limit is read as units, since a unit can't be a number. Files are refused exactly when the units aren't properly declared, a line is bad or has no ending, or a tag is set twice, and the refusal gives the first such line.
-- **Merging.** A merged set has exactly the tags that its layers define, each with the limit and the layer of the most specific one. It never has a low above its high, or two tags that differ only in letter case. A merge is refused exactly when it would have either, or when the layers give a tag different units. The refusal has every such conflict and no other, each with the limits that clash and their layers.
+- **Merging.** A merged set has exactly the tags that its layers define, each with the limit and the layer of the most specific one. It's never empty, and never has a low above its high, or two tags that differ only in letter case. A merge is refused exactly when it would break one of those rules, or when the layers give a tag different units. A refusal for conflicts has every one of them and no other, each with the limits that clash and their layers.
 - **The cache.** Cached or not, an answer's set is what merging the three files of that same request gives, unless two different files have the same SHA-256 hash.
 - **Printing.** An answer has one line for each revision and each limit of its set, and no other limit. Apart from its help, standard output gets only an answer that was made in the same request, or lines that begin with `error: ` and then `end`. A request that fails prints no limits, and a refusal has a line for each conflict.
 - **Exit codes.** Unless its output is lost, a single request's code is 0 exactly when it printed an answer, 1 when it was refused, and 3 when the files couldn't be had.

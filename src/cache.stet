@@ -2,7 +2,7 @@
 import lru
 import sha256
 import ./layers { BadLine, PerLayer }
-import ./merge { MergedSet, Refusal }
+import ./merge { EmptySet, MergedSet, Refusal }
 
 // A station switches among a few products and bands. A set weighs as much as its three files, and
 // the largest that can be fetched fits.
@@ -61,7 +61,8 @@ fn hashes_of(contents: PerLayer<List<u8>>) -> Hashes {
 
 // Returns the merged set for these files. There's no way to look one up by a product's name or a
 // revision, so a caller has to have fetched the files.
-pub fn Cache.merged(edit self, contents: PerLayer<List<u8>>) -> Served fails BadLine | Refusal {
+pub fn Cache.merged(edit self, contents: PerLayer<List<u8>>) -> Served
+    fails BadLine | Refusal | EmptySet {
   // Cached or not, the answer is what merging these three files gives.
   claim if not (old self).has_collision_with(contents) {
     if succeeds { is_merge_of(result.set, contents) }
@@ -69,7 +70,11 @@ pub fn Cache.merged(edit self, contents: PerLayer<List<u8>>) -> Served fails Bad
 
   // Files are only refused for what reading or merging them finds.
   claim if fails BadLine(bad) { layers.parse(contents) fails bad }
-  claim if fails Refusal(refusal) { merge.merge(layers.parse(contents)) fails refusal }
+  claim if fails Refusal(refusal) {
+    merge.merge(layers.parse(contents)) fails Refusal(found) and found == refusal
+  }
+
+  claim if fails EmptySet(_) { merge.merge(layers.parse(contents)) fails EmptySet(_) }
 
   // A cached set was stored under all three of these files' hashes.
   claim if succeeds and result.was_cached {

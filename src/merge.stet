@@ -17,6 +17,9 @@ pub type Conflict =
 
 pub data Refusal { conflicts: List<Conflict> }
 
+// No layer defines a limit, so the station would have no alarms.
+pub data EmptySet {}
+
 spec fn looks_alike(tag: Text, other: Text) -> Bool {
   tag != other and tag.lower_ascii() == other.lower_ascii()
 }
@@ -187,12 +190,14 @@ fn find_conflicts(layers: PerLayer<LimitsByTag>, winners: LimitsByTag) -> List<C
   conflicts
 }
 
-pub fn merge(layers: PerLayer<LimitsByTag>) -> MergedSet fails Refusal {
+pub fn merge(layers: PerLayer<LimitsByTag>) -> MergedSet fails Refusal | EmptySet {
   claim if succeeds {
     every tag: Text { result.limits.get(tag) == most_specific(layers, tag) }
   }
 
-  claim fails == any tag: Text { is_in_conflict(layers, tag) }
+  claim (fails Refusal(_)) == any tag: Text { is_in_conflict(layers, tag) }
+  claim (fails EmptySet(_))
+    == (layers.base.is_empty() and layers.product.is_empty() and layers.temperature.is_empty())
 
   // A refusal lists every conflict, and no other.
   claim if fails Refusal(refusal) {
@@ -211,6 +216,7 @@ pub fn merge(layers: PerLayer<LimitsByTag>) -> MergedSet fails Refusal {
   var limits = copy layers.base
   override(edit limits, layers.product)
   override(edit limits, layers.temperature)
+  if limits.is_empty() { fail EmptySet {} }
 
   conflicts = find_conflicts(layers, limits)
   if not conflicts.is_empty() { fail Refusal { conflicts } }

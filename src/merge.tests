@@ -35,3 +35,9 @@ test "every conflict is named" {
     :different_units("c", Limit { layer: :base, .. }, Limit { layer: :temperature, .. }),
   ]
 }
+
+test "one limit in any layer is enough" {
+  expect merged("") fails EmptySet {}
+  (base, product, temperature) = each(("a C 1 2", "", ""), ("", "a C 1 2", ""), ("", "", "a C 1 2"))
+  expect merged(base, product, temperature).keys() == ["a"]
+}

@@ -10,6 +10,7 @@ import ./merge { Conflict }
 pub const end_line = "end\n"
 
 pub const bad_request = "expected PRODUCT BAND, as two plain names such as widget-2 hot"
+pub const empty_set = "the three layers define no limits"
 
 // Units, revisions and bad fields come from the server, so they could hold control characters.
 fn line(text: Str) -> Text {

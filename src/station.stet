@@ -4,7 +4,7 @@ import ./cache { Cache }
 import ./layers { BadLine }
 import ./limit_line
 import ./limits_server { KeepsChanging, Name, Selection, Server, Unavailable }
-import ./merge { Refusal }
+import ./merge { EmptySet, Refusal }
 import ./report
 
 // Why a request got no limits.
@@ -47,6 +47,7 @@ pub fn Station.answer(edit self, selection: Selection) -> Text fails NoLimits {
       BadLine(bad) => fails :refused(messages) and messages == [report.bad_line(bad)]
       Refusal(refusal) =>
         fails :refused(messages) and messages == refusal.conflicts.map(report.conflict)
+      EmptySet(_) => fails :refused(messages) and messages == [report.empty_set]
     }
   }
 
@@ -61,6 +62,7 @@ pub fn Station.answer(edit self, selection: Selection) -> Text fails NoLimits {
     fail NoLimits.refused(match e {
       BadLine(bad) => [report.bad_line(bad)]
       Refusal(refusal) => refusal.conflicts.map(report.conflict)
+      EmptySet(_) => [report.empty_set]
     })
   }
 
