@@ -15,13 +15,18 @@ fn file_at(path: Str, revision: Str = "1", high: Int = 2) -> Text {
 }
 
 // Returns the answers that a new station prints for these requests.
-fn answers(requests: [Str], respond: fn(Int, Str) -> Text) -> List<Text> {
+fn answers(
+  requests: [Str],
+  respond: fn(Int, Str) -> Text,
+  stalls: Bool = false,
+  dials: List<fake_net.ConnectOutcome> = [],
+) -> List<Text> {
   with_server(respond, server => {
     var station = Station.new(server)
     for request in requests {
       station.reply(request) catch e { panic("{e}") }
     }
-  })
+  }, stalls, dials)
 
   Stdout.write_unbuffered.calls.map(call => call.args.data.utf8_lossy())
 }
@@ -143,4 +148,48 @@ test "a stored copy isn't asked for again, whatever else is wrong with it" {
   })
 
   expect printed == [stored_product] and requests == 2
+}
+
+const late_base = "error: can't fetch the base layer: the file didn't arrive within 5 s\nend\n"
+
+test "wherever a response stalls, it gets three tries of the time that the error gives" {
+  whole = each(
+    file_response("1", "units: C\n"),
+    "HTTP/1.1 200 OK\r\ntransfer-encoding: chunked\r\n\r\n1\r\n#\r\n0\r\n\r\n",
+    "HTTP/1.1 503 Busy\r\ncontent-length: 4\r\n\r\nbusy",
+  )
+  part = whole[..each(0..whole.size)]
+  var asked_at = List<MonotonicTime>()
+  printed = answers(["widget hot"], (_, _) => {
+    asked_at.push(Clock.monotonic())
+    part
+  }, stalls: true)
+
+  expect printed == [late_base] and asked_at.size == 3
+  expect 5s <= asked_at[1] - asked_at[0] < 5.5s
+}
+
+test "a last try that runs out of time while connecting says so, whatever came before" {
+  earlier: fake_net.ConnectOutcome = each(:silent, :refused(:not_listening), :delay(0))
+  printed =
+    answers(["widget hot"], (_, _) => status_response(503), dials: [earlier, earlier, :silent])
+  expect printed == [late_base]
+}
+
+test "a try that stalls after a long Retry-After runs out of time too" {
+  busy = status_response(503).replace("etag: e", "retry-after: 17")
+  part = each("", file_response("1", "units: C\n").trim_suffix("\n"))
+  printed =
+    answers(["widget hot"], (earlier, _) => if earlier == 0 { busy } else { part }, stalls: true)
+  expect printed == [late_base]
+}
+
+test "a try that runs out of time isn't the reason if a later one gets a response" {
+  printed = answers(
+    ["widget hot"],
+    (earlier, _) => if earlier < 2 { "" } else { status_response(404) },
+    stalls: true,
+  )
+  expect printed
+    == ["error: can't fetch the base layer: the server responded with status 404\nend\n"]
 }
