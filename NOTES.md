@@ -3,7 +3,6 @@
 ## Open questions about the spec
 - **Should a file have to end with a mark, such as `end`?** One that the server has only part of is refused if it stops within a line. If it stops at a line's end, or is still empty, it's served without the missing limits. A mark would catch that, but every file would need it. Until then, publish a file by renaming it into place.
 - **How old may a check be when the set is printed?** The base is checked first, and slow or retried calls for the other two can take up to 40 s more. A base that's revised in that time is only seen by the next request. The alternative is to read again, or fail, after a slow reading.
-- **Is 5 s enough for a file?** It covers the whole download, so one of 16 MiB needs 3.4 MB/s, and on a slower link it always fails.
 - **Can a layer set just one end of a pair?** A refusal has to name "the layers that set each end", which hints that they can differ. But a limit line has to have two decimal numbers, so one layer always sets both. The rule about lines is followed: there's no mark for "keep the end from below", and a refusal names the same layer for each end.
 - **Where is the list of units declared?** The spec doesn't say. Here it's the first line of the base file, so engineers can add a unit without a new build.
 - **What is a revision?** Here it's the response's `ETag`, or its `Last-Modified` if it has none. If a revision changes and the content doesn't, the hashes still match, so the cached set is served, under the new revision.
@@ -34,5 +33,6 @@
 - Limits are printed in the order that their tags first appear, from the base up. Control characters from the server are replaced.
 - A file counts only with status 200 and a length or chunks. Redirects aren't followed.
 - A response is a proxy's stored copy if any of its `Age` headers is other than exactly `0`, even an empty or unreadable one. Whatever its status, it isn't retried, and the request fails, cached set or not.
-- A call that's lost, takes over 5 s or finds the server busy is tried up to three times. If four readings have no two in a row that agree, the request fails.
+- A file gets 5 s, from connecting to its last byte, so one of 16 MiB needs 3.4 MB/s. If the last try runs out of time, the error says that the file didn't arrive within 5 s.
+- A call that's lost, runs out of time or finds the server busy is tried up to three times, within 20 s. If four readings have no two in a row that agree, the request fails.
 - The cache holds up to 64 sets, from up to 64 MiB of files, and drops the one that was used longest ago.

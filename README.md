@@ -56,7 +56,7 @@ Proved, from the server's responses to what's printed:
 The proofs start at the responses that Stet's HTTP client returns, and are about calls that finish. They don't rule out a crash, such as running out of memory.
 
 Only tested:
-- How the three paths are spelled below `LIMITS_URL`, the retries, that a stored copy isn't retried, and that a body which breaks off is noticed. The tests also change a layer, or fail a call, partway through a request.
+- How the three paths are spelled below `LIMITS_URL`, the retries, the 5 s that a file gets, that a stored copy isn't retried, and that a body which breaks off is noticed. The tests also change a layer, or fail a call, partway through a request.
 - The words within a printed line: the order of a limit's fields, that its numbers read back exactly, and an error's reason, layers and line numbers. Whole sessions are compared, to the letter, with a model that has no cache.
 - The order of the limits and of the conflicts, that no conflict is listed twice, and which of two spellings in one file counts as the first.
 - Reading the command line, that every line of input is answered, that the process exits with its request's code, and exit codes 2 and 4.

@@ -14,6 +14,7 @@ pub data Snapshot { revisions: PerLayer<Text>, contents: PerLayer<List<u8>> }
 
 pub type FetchProblem =
   | no_response(Text)
+  | timed_out
   | stored_copy
   | status(u16)
   | too_large
@@ -28,7 +29,7 @@ pub data KeepsChanging { layer: Layer }
 const max_readings = 4
 
 // How long each try has, from connecting to the file's last byte.
-const time_per_try = 5s
+pub const time_per_try = 5s
 
 // This keeps a wrong file from filling a station's memory. It has room for a million tags.
 pub const max_file_mib = 16
@@ -102,6 +103,10 @@ fn Server.fetch(self, layer: Layer, selection: Selection) -> File fails Unavaila
   }
 
   if sent is :too_large(200, :body) { fail Unavailable { layer, problem: :too_large } }
+  if sent is :timed_out | :truncated(_, :timed_out | :stalled | :out_of_time) {
+    fail Unavailable { layer, problem: :timed_out }
+  }
+
   :response(response) = sent else fail Unavailable { layer, problem: :no_response(sent.describe()) }
   if tries.is_stored_copy(response) { fail Unavailable { layer, problem: :stored_copy } }
   if response.status != 200 {

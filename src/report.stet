@@ -138,6 +138,7 @@ fn line_error(error: LineError) -> Text {
 pub fn unavailable(failure: Unavailable) -> Text {
   reason = match failure.problem {
     :no_response(description) => description
+    :timed_out => "the file didn't arrive within {limits_server.time_per_try.seconds()} s"
     :stored_copy => "the response is a proxy's stored copy"
     :status(status) => "the server responded with status {status}"
     :too_large => "the file is larger than {limits_server.max_file_mib} MiB"

@@ -28,6 +28,8 @@ pub HeadersFirst is Http {
       return :ok(:response(Response { status: 203, headers: response.headers }))
     }
 
+    // The client would report an earlier try in place of one that ran out of time while connecting.
+    if sent is :not_sent(:timed_out) { return :ok(:timed_out) }
     :ok(sent)
   }
 

@@ -19,7 +19,10 @@ class Handler(socketserver.StreamRequestHandler):
         folder = self.rfile.readline().decode().split("/")[1]
         calls.append(folder)
         self.wfile.write(STARTS[folder])
-        self.rfile.read()  # This waits until the program hangs up.
+        try:
+            self.rfile.read()  # This waits until the program hangs up.
+        except ConnectionError:
+            pass
 
 
 class Server(socketserver.ThreadingTCPServer):
