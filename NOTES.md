@@ -1,20 +1,14 @@
 # Notes
 
 ## Open questions about the spec
-- **Should a file have to end with a mark, such as `end`?** One that the server has only part of is refused if it stops within a line. If it stops at a line's end, or is still empty, it's served without the missing limits. A mark would catch that, but every file would need it. Until then, publish a file by renaming it into place.
-- **How old may a check be when the set is printed?** The base is checked first, and slow or retried calls for the other two can take up to 40 s more. A base that's revised in that time is only seen by the next request. The alternative is to read again, or fail, after a slow reading.
-- **Can a layer set just one end of a pair?** A refusal has to name "the layers that set each end", which hints that they can differ. But a limit line has to have two decimal numbers, so one layer always sets both. The rule about lines is followed: there's no mark for "keep the end from below", and a refusal names the same layer for each end.
-- **Where is the list of units declared?** The spec doesn't say. Here it's the first line of the base file, so engineers can add a unit without a new build.
-- **What is a revision?** Here it's the response's `ETag`, or its `Last-Modified` if it has none. If a revision changes and the content doesn't, the hashes still match, so the cached set is served, under the new revision.
-- **Does the cache have to outlive the process?** Here it doesn't. A console that wants it keeps the tool running, and sends it a line for each request.
-- **May an override change a tag's unit?** The spec only says that the more specific layer wins. Here it's refused as a conflict, since an alarm that compares bar with psi would be wrong without anyone noticing.
+None.
 
 ## Rules that must always hold
 1. Each limit comes from the most specific layer that defines it, and says which: temperature over product, and product over base. No limit is lost or made up.
 2. I never get stale limits. A set, cached or not, is served only after all three layers' revisions were checked in that same request, and a cached one only if all three content hashes still match.
 3. I never get a pair whose low is above its high. The refusal names the layer that set each end.
 4. A limit line is a tag, a declared unit and two decimal numbers. Anything else is refused, and never skipped or guessed at.
-5. If a layer is missing, cut short or changing, I get an error, and not limits from the other layers or from earlier. The first open question has the one cut that can't be seen.
+5. If a layer is missing, cut short or changing, I get an error, and not limits from the other layers or from earlier. The one cut that can't be seen is one that leaves only whole lines.
 6. I never get limits from a response that says it's a stored copy.
 7. I never get a set that's empty, or that has two tags which differ only in letter case.
 8. No limit is ever read as units.
@@ -23,6 +17,9 @@
 - A tag, a product or a band is ASCII letters, digits, `.`, `_` and `-`, and begins with a letter or a digit. A unit is any word that has no `#` and doesn't have the form of a number, however large or long. So `1/min` and `m3` are units, and `1` isn't. Letter case matters in all of them, so `mV` and `MV` are two units.
 - A number is digits, with an optional sign and an optional point that has digits on both sides. One that needs more than 9 decimal places, or is outside -9,223,372,036.854775808 to 9,223,372,036.854775807, is refused and never rounded. It's printed without trailing zeros.
 - A file is UTF-8, of at most 16 MiB, and its lines end with LF or CR LF. So does the last, since a file that stops within a line may be only partly saved. Any other line break (a lone CR, VT, FF, U+0085, U+2028 or U+2029) is refused, even in a comment. A comment can't follow a limit, or the units, on the same line.
+- A file needs no end mark, and is published by renaming it into place. One that the server has only part of looks whole if it's empty or stops at a line's end.
+- The base file declares the units for all three layers. An override can't change a tag's unit, and one that does is a conflict.
+- A limit line sets both ends of its pair, so a refusal names the same layer for each end.
 - A tag can't be set twice in one file. A product or a band may add a tag that the base doesn't have.
 - Two tags that differ only in letter case are a conflict, in one file or two. Each later spelling gets one line, against the spelling that appears first from the base up, with the lines that win for each.
 - A product or a band with no overrides still needs a file, which may be empty. A missing one is an error, so that a misspelled product doesn't get the base limits.
@@ -32,7 +29,9 @@
 - A refusal names the first bad line, or if there's none, every conflict. Those come in the order of their tags, and a tag's spelling comes before its other conflicts.
 - Limits are printed in the order that their tags first appear, from the base up. Control characters from the server are replaced.
 - A file counts only with status 200 and a length or chunks. Redirects aren't followed.
-- A response is a proxy's stored copy if any of its `Age` headers is other than exactly `0`, even an empty or unreadable one. Whatever its status, it isn't retried, and the request fails, cached set or not.
+- A revision is the response's `ETag`, or else its `Last-Modified`. If it changes and the content doesn't, the cached set is served, under the new revision.
+- A check that's made in the same request is recent enough, however slow the request.
+- A response is a proxy's stored copy if any of its `Age` headers is other than exactly `0`, even an empty or unreadable one. Whatever its status, it isn't retried, and the request fails, cached set or not. The HTTP client hides the headers of a redirect whose body breaks off, so that counts as a lost call.
 - A file gets 5 s, from connecting to its last byte, so one of 16 MiB needs 3.4 MB/s. If the last try runs out of time, the error says that the file didn't arrive within 5 s.
 - A call that's lost, runs out of time or finds the server busy is tried up to three times, within 20 s. If four readings have no two in a row that agree, the request fails.
-- The cache holds up to 64 sets, from up to 64 MiB of files, and drops the one that was used longest ago.
+- The cache holds up to 64 sets, from up to 64 MiB of files, and drops the one that was used longest ago. It ends with the process.

@@ -18,7 +18,7 @@
     $ tmp/limits gadget hot
     error: oven.temp: low 210 (product line 1) is above high 190 (product line 1)
 
-It exits with 1 for a bad line, a conflict or a set with no limits, 2 for a wrong command line or `LIMITS_URL`, 3 if a layer can't be fetched or keeps changing, and 4 if its own input or output fails. Errors go to standard error.
+It exits with 1 for a bad line, a conflict or a set with no limits, 2 for a wrong command line or `LIMITS_URL`, 3 if a layer can't be fetched, is a proxy's stored copy or keeps changing, and 4 if its own input or output fails. Errors go to standard error.
 
 **To use the cache,** a console starts `limits` with no arguments, keeps it running, and writes a line for each request:
 
@@ -53,7 +53,7 @@ Proved, from the server's responses to what's printed:
 - **Printing.** An answer has one line for each revision and each limit of its set, and no other limit. Apart from its help, standard output gets only an answer that was made in the same request, or lines that begin with `error: ` and then `end`. A request that fails prints no limits, and a refusal has a line for each conflict.
 - **Exit codes.** Unless its output is lost, a single request's code is 0 exactly when it printed an answer, 1 when it was refused, and 3 when the files couldn't be had.
 
-The proofs start at the responses that Stet's HTTP client returns, and are about calls that finish. They don't rule out a crash, such as running out of memory.
+The proofs start at the responses that Stet's HTTP client returns. Below that, src/tries.stet makes each try, where only the test of `Age` and the joining of a body's pieces are proved. The proofs are about calls that finish. They don't rule out a crash, such as running out of memory.
 
 Only tested:
 - How the three paths are spelled below `LIMITS_URL`, the retries, the 5 s that a file gets, that a stored copy isn't retried, and that a body which breaks off is noticed. The tests also change a layer, or fail a call, partway through a request.
@@ -61,6 +61,6 @@ Only tested:
 - The order of the limits and of the conflicts, that no conflict is listed twice, and which of two spellings in one file counts as the first.
 - Reading the command line, that every line of input is answered, that the process exits with its request's code, and exit codes 2 and 4.
 - That the cache does get reused, its two limits, and which set it drops.
-- Three files of the largest size, with a million tags, which take about a second and 400 MB. With 4.5 million different tags, a run by hand took 1.5 GB.
+- Three files of the largest size, with a million tags, which take about a second and 450 MB. In runs by hand, 4.3 million different tags took 1.5 GB, and a refusal with 3.7 million conflicts of spelling took 2.4 GB.
 
 A change that's made after a file's last check is only seen by the next request. If the server is slow, that check can be 40 s before the answer. A response with any `Age` other than 0 is refused as a proxy's stored copy. But a proxy that ignores `Cache-Control: no-cache` and sends no `Age` can still hide a change, for as long as it keeps its copy.

@@ -1,4 +1,4 @@
-// Makes each try of a call for the HTTP client, so that a proxy's stored copy is never retried.
+// Makes each try of a call for the HTTP client, so that it doesn't retry a proxy's stored copy.
 //
 // Looking at a call's result would be too late. By then the client has retried a 503 or a body that
 // broke off, and has dropped their headers.
