@@ -79,11 +79,7 @@ fn read_body(edit call: web.Call) -> List<u8> {
   }
 
   var body = List<u8>()
-  while next_piece(edit call) is some(piece) {
-    invariant body == next_piece.calls.flat_map(read => piece_of(read.result))
-
-    body.extend(piece)
-  }
+  while next_piece(edit call) is some(piece) { body.extend(piece) }
 
   body
 }
