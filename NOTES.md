@@ -4,29 +4,32 @@
 None.
 
 ## Rules that must always hold
-1. Each limit comes from the most specific layer that defines it, and says which: temperature over product, and product over base. No limit is lost or made up.
+1. Each end of a limit is exactly the value from the most specific layer that sets that end, plus the shifts above that layer, and I'm told just those layers. Temperature is over product, and product over base. No limit is lost or made up.
 2. I never get stale limits. A set, cached or not, is served only after all three layers' revisions were checked in that same request, and a cached one only if all three content hashes still match.
-3. I never get a pair whose low is above its high. The refusal names the layer that set each end.
-4. A limit line is a tag, a declared unit and two decimal numbers. Anything else is refused, and never skipped or guessed at.
+3. I never get a pair whose low is above its high, whichever layers the ends came from. The refusal names every line behind each end.
+4. A limit line is a tag, a declared unit and two decimal numbers. A `shift:` line has the same after its keyword, and a `low:` or `high:` line has one number. Anything else is refused, and never skipped or guessed at.
 5. If a layer is missing, cut short or changing, I get an error, and not limits from the other layers or from earlier. The one cut that can't be seen is one that leaves only whole lines.
 6. I never get limits from a response that says it's a stored copy.
 7. I never get a set that's empty, or that has two tags which differ only in letter case.
 8. No limit is ever read as units.
+9. A `low:`, `high:` or `shift:` line never adds a tag, never moves an end that it leaves alone, and is never silently dropped for want of a limit to change.
 
 ## Other rules
 - A tag, a product or a band is ASCII letters, digits, `.`, `_` and `-`, and begins with a letter or a digit. A unit is any word that has no `#` and doesn't have the form of a number, however large or long. So `1/min` and `m3` are units, and `1` isn't. Letter case matters in all of them, so `mV` and `MV` are two units.
 - A number is digits, with an optional sign and an optional point that has digits on both sides. One that needs more than 9 decimal places, or is outside -9,223,372,036.854775808 to 9,223,372,036.854775807, is refused and never rounded. It's printed without trailing zeros.
 - A file is UTF-8, of at most 16 MiB, and its lines end with LF or CR LF. So does the last, since a file that stops within a line may be only partly saved. Any other line break (a lone CR, VT, FF, U+0085, U+2028 or U+2029) is refused, even in a comment. A comment can't follow a limit, or the units, on the same line.
 - A file needs no end mark, and is published by renaming it into place. One that the server has only part of looks whole if it's empty or stops at a line's end.
-- The base file declares the units for all three layers. An override can't change a tag's unit, and one that does is a conflict.
-- A limit line sets both ends of its pair, so a refusal names the same layer for each end.
-- A tag can't be set twice in one file. A product or a band may add a tag that the base doesn't have.
+- The base file declares the units for all three layers. An override can't change a tag's unit, even if it changes no number. The tag's most specific line wins, of whatever kind, and each of its other lines that has another unit is a conflict, from the base up.
+- A keyword is a line's whole first word, in lower case and with its colon. So `low` is a tag, and `Low:` is a bad one. A wrong count of fields gives that keyword's form, and the keyword counts as a field.
+- A shift of zero, however it's written, isn't part of that end's source. Two shifts that cancel out both are.
+- A `low:`, `high:` or `shift:` line can't be applied unless a less specific layer has a limit line for the very same tag. Nor can a shift that takes either end outside the range of numbers. Each such line is a conflict, even if a more specific layer overrides it. The rest of the merge takes the whole line as a comment, so its other end, its unit and its spelling count for nothing.
+- A tag has at most one line in a file, of whatever kind. A product or a band may add a tag that the base doesn't have, by a limit line.
 - Two tags that differ only in letter case are a conflict, in one file or two. Each later spelling gets one line, against the spelling that appears first from the base up, with the lines that win for each.
 - A product or a band with no overrides still needs a file, which may be empty. A missing one is an error, so that a misspelled product doesn't get the base limits.
-- A set with no limits is refused. One limit in any layer is enough.
-- Low may equal high. A pair whose low is above its high is no error if a more specific layer overrides it.
+- A set with no limits is refused, for its lines that can't be applied if it has any. One limit in any layer is enough.
+- Low may equal high. Only the final pair has to be in order.
 - A `units:` line is refused for its `#`, or if it has none, for its first number.
-- A refusal names the first bad line, or if there's none, every conflict. Those come in the order of their tags, and a tag's spelling comes before its other conflicts.
+- A refusal names the first bad line, or if there's none, every conflict. The lines that can't be applied come first, by layer from the base up and then by line. The rest come in the order of their tags, and a tag's spelling comes before its other conflicts.
 - Limits are printed in the order that their tags first appear, from the base up. Control characters from the server are replaced.
 - A file counts only with status 200 and a length or chunks. Redirects aren't followed.
 - A revision is the response's `ETag`, or else its `Last-Modified`. If it changes and the content doesn't, the cached set is served, under the new revision.
