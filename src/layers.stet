@@ -6,7 +6,7 @@ pub type Layer = base | product | temperature
 
 pub data PerLayer<T> { base: T, product: T, temperature: T }
 
-pub fn PerLayer.of<T>(self, layer: Layer) -> read T {
+pub fn PerLayer.of<T>(self, layer: Layer) -> edit T {
   match layer {
     :base => @base
     :product => @product
@@ -14,10 +14,10 @@ pub fn PerLayer.of<T>(self, layer: Layer) -> read T {
   }
 }
 
-// A pair of limits, and where it was set.
-pub data Limit { unit: Text, low: Number, high: Number, layer: Layer, line_number: Int }
+// What one line says about its tag, and where that line is.
+pub data Entry { unit: Text, low: Number, high: Number, layer: Layer, line_number: Int }
 
-pub type LimitsByTag = Map<Text, Limit>
+pub type EntriesByTag = Map<Text, Entry>
 
 pub type LineProblem =
   | not_utf8
@@ -75,31 +75,31 @@ spec fn is_limit_line(line: [u8], units: Set<Text>) -> Bool {
 spec fn tag_of(line: [u8]) -> [u8] { line.word_list().first() else [] }
 
 // Whether the line says just this: the tag, the unit, then the low and then the high.
-spec fn says(line: [u8], tag: Text, limit: Limit) -> Bool {
+spec fn says(line: [u8], tag: Text, entry: Entry) -> Bool {
   words = line.word_list()
   words.size == 4
     and words[0] == tag
-    and words[1] == limit.unit
-    and limit_line.number_in(words[2]) == limit.low
-    and limit_line.number_in(words[3]) == limit.high
+    and words[1] == entry.unit
+    and limit_line.number_in(words[2]) == entry.low
+    and limit_line.number_in(words[3]) == entry.high
 }
 
-// Whether `limits` is exactly what the lines from index `start` on say.
+// Whether `entries` is exactly what the lines from index `start` on say.
 spec fn is_reading_of(
-  limits: LimitsByTag,
+  entries: EntriesByTag,
   layer: Layer,
   lines: [[u8]],
   start: Int,
   units: Set<Text>,
 ) -> Bool {
-  (every tag, limit in limits {
-    limit.layer == layer
-      and 0 <= start < limit.line_number <= lines.size
-      and is_limit_line(lines[limit.line_number - 1], units)
-      and says(lines[limit.line_number - 1], tag, limit)
+  (every tag, entry in entries {
+    entry.layer == layer
+      and 0 <= start < entry.line_number <= lines.size
+      and is_limit_line(lines[entry.line_number - 1], units)
+      and says(lines[entry.line_number - 1], tag, entry)
   })
     and every index in max(start, 0)..lines.size {
-      is_skipped(lines[index]) or any _, limit in limits { limit.line_number == index + 1 }
+      is_skipped(lines[index]) or any _, entry in entries { entry.line_number == index + 1 }
     }
 }
 
@@ -219,21 +219,21 @@ fn read_declaration(lines: [[u8]]) -> Declaration fails BadLine {
 }
 
 // Reads the lines from index `start` on.
-fn read_limits(layer: Layer, lines: [[u8]], start: Size, units: Set<Text>) -> LimitsByTag {
+fn read_limits(layer: Layer, lines: [[u8]], start: Size, units: Set<Text>) -> EntriesByTag {
   claim if succeeds { is_reading_of(result, layer, lines, start, units) }
   claim if succeeds { has_no_bad_line(lines, start, units) }
   claim if fails BadLine(bad) {
     bad.layer == layer and is_first_bad(lines, bad.line_number - 1, start, units)
   }
 
-  var limits = Map<Text, Limit>()
+  var entries = Map<Text, Entry>()
   for index in start..lines.size {
     // The prover can find these by itself, but only by a long search.
     invariant every done in start..index { not is_bad(lines, done, start, units) }
-    invariant every tag, limit in limits {
-      start < limit.line_number <= min(index, lines.size)
-        and not is_skipped(lines[limit.line_number - 1])
-        and tag_of(lines[limit.line_number - 1]) == tag
+    invariant every tag, entry in entries {
+      start < entry.line_number <= min(index, lines.size)
+        and not is_skipped(lines[entry.line_number - 1])
+        and tag_of(lines[entry.line_number - 1]) == tag
     }
 
     line_number = index + 1
@@ -242,11 +242,11 @@ fn read_limits(layer: Layer, lines: [[u8]], start: Size, units: Set<Text>) -> Li
       fail BadLine { layer, line_number, problem: :bad_limit(e) }
     }
 
-    if limits.get(parsed.tag) is some(first) {
+    if entries.get(parsed.tag) is some(first) {
       fail BadLine { layer, line_number, problem: :repeated_tag(parsed.tag, first.line_number) }
     }
 
-    limits[parsed.tag] = Limit {
+    entries[parsed.tag] = Entry {
       unit: parsed.unit,
       low: parsed.low,
       high: parsed.high,
@@ -255,11 +255,11 @@ fn read_limits(layer: Layer, lines: [[u8]], start: Size, units: Set<Text>) -> Li
     }
   }
 
-  limits
+  entries
 }
 
 // Reads a whole file, whose limits begin at the line with index `start`.
-fn read_layer(layer: Layer, file: [u8], start: Size, units: Set<Text>) -> LimitsByTag {
+fn read_layer(layer: Layer, file: [u8], start: Size, units: Set<Text>) -> EntriesByTag {
   claim if succeeds { is_reading_of(result, layer, lines_of(file), start, units) }
   claim if succeeds {
     has_no_bad_line(lines_of(file), start, units) and has_whole_lines(file)
@@ -270,18 +270,18 @@ fn read_layer(layer: Layer, file: [u8], start: Size, units: Set<Text>) -> Limits
   }
 
   lines = split_lines(file)
-  limits = read_limits(layer, lines, start, units)
+  entries = read_limits(layer, lines, start, units)
 
   // A server sends a file that's only partly saved as if it were whole, and 120 may then read as 1.
   if not lines.is_empty() and not file.ends_with("\n") {
     fail BadLine { layer, line_number: lines.size, problem: :no_line_ending }
   }
 
-  limits
+  entries
 }
 
 // The base file begins by declaring the units that all three files may use.
-pub fn parse(contents: PerLayer<List<u8>>) -> PerLayer<LimitsByTag> fails BadLine {
+pub fn parse(contents: PerLayer<List<u8>>) -> PerLayer<EntriesByTag> fails BadLine {
   // Each layer's limits are just what its own file's lines say.
   claim if succeeds {
     read_declaration(split_lines(contents.base)) returns declared and every layer: Layer {

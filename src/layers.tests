@@ -12,11 +12,11 @@ fn with_file(layer: Layer, file: [u8]) -> PerLayer<List<u8>> {
 test "each limit has its layer and its line" {
   parsed = parse(files("units: C bar\noven C 1 2\n", "\nfeed bar 3 4.5\n", "oven C -1 0\n"))
   expect parsed.base.entry_list().map(entry => (entry.key, entry.value))
-    == [("oven", Limit { unit: "C", low: 1, high: 2, layer: :base, line_number: 2 })]
+    == [("oven", Entry { unit: "C", low: 1, high: 2, layer: :base, line_number: 2 })]
   expect parsed.product.get("feed")
-    == Limit { unit: "bar", low: 3, high: 4.5, layer: :product, line_number: 2 }
+    == Entry { unit: "bar", low: 3, high: 4.5, layer: :product, line_number: 2 }
   expect parsed.temperature.get("oven")
-    == Limit { unit: "C", low: -1, high: 0, layer: :temperature, line_number: 1 }
+    == Entry { unit: "C", low: -1, high: 0, layer: :temperature, line_number: 1 }
 }
 
 test "comments, blank lines, tabs, CR LF and a byte-order mark are allowed" {

@@ -1,19 +1,26 @@
 // Merges the layers, so that the most specific one wins.
-import ./layers { Limit, LimitsByTag, PerLayer }
+import ./ends { End, Limit, Side, TagEntries, is_limit_of, most_specific }
+import ./layers { EntriesByTag, Entry, Layer, PerLayer }
+import ./limit_line { Number }
+
+pub type LimitsByTag = Map<Text, Limit>
 
 // Limits that are fit to serve. The tags are in the order that the layers first name them, from the
 // base up.
 pub type MergedSet { pub readonly limits: LimitsByTag }
   claim not @limits.is_empty()
-  claim every _, limit in @limits { limit.low <= limit.high }
+  claim every _, limit in @limits { limit.low.value <= limit.high.value }
   claim every tag, _ in @limits {
     every other, _ in @limits { not looks_alike(tag, other) }
   }
 
+// An end's value, with the line number in each layer that's behind it.
+pub data TracedEnd { value: Number, line_numbers: PerLayer<Int?> }
+
 pub type Conflict =
-  | different_case(tag: Text, limit: Limit, first_tag: Text, first: Limit)
-  | low_above_high(tag: Text, limit: Limit)
-  | different_units(tag: Text, overridden: Limit, winner: Limit)
+  | different_case(tag: Text, winner: Entry, first_tag: Text, first: Entry)
+  | low_above_high(tag: Text, low: TracedEnd, high: TracedEnd)
+  | different_units(tag: Text, overridden: Entry, winner: Entry)
 
 pub data Refusal { conflicts: List<Conflict> }
 
@@ -24,53 +31,87 @@ spec fn looks_alike(tag: Text, other: Text) -> Bool {
   tag != other and tag.lower_ascii() == other.lower_ascii()
 }
 
-spec fn most_specific(layers: PerLayer<LimitsByTag>, tag: Text) -> Limit? {
-  layers.temperature.get(tag) else layers.product.get(tag) else layers.base.get(tag)
+spec fn entries_of(layers: PerLayer<EntriesByTag>, tag: Text) -> TagEntries {
+  PerLayer {
+    base: layers.base.get(tag),
+    product: layers.product.get(tag),
+    temperature: layers.temperature.get(tag),
+  }
+}
+
+// Whether `limits` has just the layers' tags, each with the limit that its lines come to.
+spec fn is_merge_of(layers: PerLayer<EntriesByTag>, limits: LimitsByTag) -> Bool {
+  every tag: Text {
+    entries = entries_of(layers, tag)
+    if limits.get(tag) is some(limit) {
+      is_limit_of(entries, limit)
+    } else {
+      most_specific(entries) is none
+    }
+  }
 }
 
 // Where a tag first appears, counting through the layers from the base up.
-spec fn first_place(layers: PerLayer<LimitsByTag>, tag: Text) -> Int? {
+spec fn first_place(layers: PerLayer<EntriesByTag>, tag: Text) -> Int? {
   if layers.base.position(tag) is some(at) { return at }
   if layers.product.position(tag) is some(at) { return layers.base.size + at }
   layers.base.size + layers.product.size + (try layers.temperature.position(tag))
 }
 
 // Whether the layers have this tag, and none that looks like it appears earlier.
-spec fn is_first_spelling(layers: PerLayer<LimitsByTag>, tag: Text) -> Bool {
+spec fn is_first_spelling(layers: PerLayer<EntriesByTag>, tag: Text) -> Bool {
   first_place(layers, tag) is some(place) and every other: Text {
     if looks_alike(tag, other) and first_place(layers, other) is some(later) { place < later }
   }
 }
 
-spec fn has_other_unit(layer: LimitsByTag, tag: Text, unit: Text) -> Bool {
-  layer.get(tag) is some(limit) and limit.unit != unit
+spec fn has_other_unit(entry: Entry?, unit: Text) -> Bool {
+  entry is some(other) and other.unit != unit
 }
 
-spec fn is_in_conflict(layers: PerLayer<LimitsByTag>, tag: Text) -> Bool {
-  most_specific(layers, tag) is some(winner)
+spec fn is_out_of_order(entries: TagEntries) -> Bool {
+  ends.exact_value(entries, :low) is some(low)
+    and ends.exact_value(entries, :high) is some(high)
+    and low > high
+}
+
+spec fn is_in_conflict(layers: PerLayer<EntriesByTag>, tag: Text) -> Bool {
+  entries = entries_of(layers, tag)
+  most_specific(entries) is some(winner)
     and (not is_first_spelling(layers, tag)
-      or winner.low > winner.high
-      or has_other_unit(layers.base, tag, winner.unit)
-      or has_other_unit(layers.product, tag, winner.unit))
+      or is_out_of_order(entries)
+      or has_other_unit(entries.base, winner.unit)
+      or has_other_unit(entries.product, winner.unit))
 }
 
-// Whether the layers really have this conflict, between the very limits that it names.
-spec fn has_conflict(layers: PerLayer<LimitsByTag>, conflict: Conflict) -> Bool {
+// Whether `end` has that end's value, and names every line behind it and no other.
+spec fn is_trace_of(entries: TagEntries, side: Side, end: TracedEnd) -> Bool {
+  ends.exact_value(entries, side) == end.value.units and every layer: Layer {
+    end.line_numbers.of(layer)
+      == if ends.is_behind(entries, side, layer) { entries.of(layer)?.line_number } else { none }
+  }
+}
+
+// Whether the layers really have this conflict, between the very lines that it names.
+spec fn has_conflict(layers: PerLayer<EntriesByTag>, conflict: Conflict) -> Bool {
+  entries = entries_of(layers, tag_of(conflict))
   match conflict {
-    :different_case(tag, limit, first_tag, first) => looks_alike(tag, first_tag)
+    :different_case(tag, winner, first_tag, first) => looks_alike(tag, first_tag)
       and is_first_spelling(layers, first_tag)
-      and most_specific(layers, tag) == limit
-      and most_specific(layers, first_tag) == first
-    :low_above_high(tag, limit) => most_specific(layers, tag) == limit and limit.low > limit.high
-    :different_units(tag, overridden, winner) => most_specific(layers, tag) == winner
-      and (layers.base.get(tag) == overridden or layers.product.get(tag) == overridden)
+      and most_specific(entries) == winner
+      and most_specific(entries_of(layers, first_tag)) == first
+    :low_above_high(_, low, high) => is_trace_of(entries, :low, low)
+      and is_trace_of(entries, :high, high)
+      and low.value > high.value
+    :different_units(_, overridden, winner) => most_specific(entries) == winner
+      and (entries.base == overridden or entries.product == overridden)
       and overridden.unit != winner.unit
   }
 }
 
 spec fn tag_of(conflict: Conflict) -> Text {
   match conflict {
-    :different_case(tag, _, _, _) | :low_above_high(tag, _) | :different_units(tag, _, _) => tag
+    :different_case(tag, _, _, _) | :low_above_high(tag, _, _) | :different_units(tag, _, _) => tag
   }
 }
 
@@ -81,9 +122,13 @@ spec fn leads(limits: LimitsByTag, tag: Text) -> Bool {
   }
 }
 
-fn override(edit limits: LimitsByTag, overrides: LimitsByTag) {
+fn override(edit limits: LimitsByTag, layer: Layer, overrides: EntriesByTag) {
   claim every tag: Text {
-    limits.get(tag) == (overrides.get(tag) else (old limits).get(tag))
+    if overrides.get(tag) is some(entry) {
+      limits.get(tag) == Limit.new(layer, entry.unit, entry.low, entry.high)
+    } else {
+      limits.get(tag) == (old limits).get(tag)
+    }
   }
 
   // A tag keeps its place, and the new ones follow in their own order.
@@ -105,7 +150,7 @@ fn override(edit limits: LimitsByTag, overrides: LimitsByTag) {
     }
   }
 
-  for tag, limit in overrides {
+  for tag, entry in overrides {
     invariant every done: Text, other: Text {
       if not (old limits).has(done)
           and not (old limits).has(other)
@@ -117,7 +162,7 @@ fn override(edit limits: LimitsByTag, overrides: LimitsByTag) {
       }
     }
 
-    limits[tag] = limit
+    limits[tag] = Limit.new(layer, entry.unit, entry.low, entry.high)
   }
 }
 
@@ -155,16 +200,30 @@ fn find_respellings(limits: LimitsByTag) -> Map<Text, Text> {
   respellings
 }
 
-fn find_conflicts(layers: PerLayer<LimitsByTag>, winners: LimitsByTag) -> List<Conflict> {
-  proved require every tag: Text { winners.get(tag) == most_specific(layers, tag) }
-  proved require every tag: Text { leads(winners, tag) == is_first_spelling(layers, tag) }
+// The most specific line for a tag that has a limit.
+fn winner_for(layers: PerLayer<EntriesByTag>, tag: Text) -> read Entry {
+  layers.temperature.get(tag) else layers.product.get(tag) else layers.base[tag]
+}
+
+fn trace_end(layers: PerLayer<EntriesByTag>, tag: Text, end: End) -> TracedEnd {
+  var line_numbers = PerLayer<Int?> { base: none, product: none, temperature: none }
+  for layer in Layer.all {
+    if end.source.of(layer) { line_numbers.of(layer) = layers.of(layer)[tag].line_number }
+  }
+
+  TracedEnd { value: end.value, line_numbers }
+}
+
+fn find_conflicts(layers: PerLayer<EntriesByTag>, limits: LimitsByTag) -> List<Conflict> {
+  proved require is_merge_of(layers, limits)
+  proved require every tag: Text { leads(limits, tag) == is_first_spelling(layers, tag) }
   claim every conflict in result { has_conflict(layers, conflict) }
   claim every conflict: Conflict { not has_conflict(layers, conflict) or result.has(conflict) }
   claim result.is_empty() == every tag: Text { not is_in_conflict(layers, tag) }
 
-  respellings = find_respellings(winners)
+  respellings = find_respellings(limits)
   var conflicts = List<Conflict>()
-  for tag, winner in winners {
+  for tag, limit in limits {
     invariant every conflict in conflicts { has_conflict(layers, conflict) }
     invariant every conflict: Conflict {
       not has_conflict(layers, conflict) or _rest.has(tag_of(conflict)) or conflicts.has(conflict)
@@ -174,27 +233,29 @@ fn find_conflicts(layers: PerLayer<LimitsByTag>, winners: LimitsByTag) -> List<C
       == every done: Text { _rest.has(done) or not is_in_conflict(layers, done) }
 
     if respellings.get(tag) is some(first_tag) {
-      conflicts.push(:different_case(tag, winner, first_tag, winners[first_tag]))
+      first = winner_for(layers, first_tag)
+      conflicts.push(:different_case(tag, winner_for(layers, tag), first_tag, first))
     }
 
-    if winner.low > winner.high { conflicts.push(:low_above_high(tag, winner)) }
-    if layers.base.get(tag) is some(overridden) and overridden.unit != winner.unit {
-      conflicts.push(:different_units(tag, overridden, winner))
+    if limit.low.value > limit.high.value {
+      low = trace_end(layers, tag, limit.low)
+      conflicts.push(:low_above_high(tag, low, trace_end(layers, tag, limit.high)))
     }
 
-    if layers.product.get(tag) is some(overridden) and overridden.unit != winner.unit {
-      conflicts.push(:different_units(tag, overridden, winner))
+    if layers.base.get(tag) is some(overridden) and overridden.unit != limit.unit {
+      conflicts.push(:different_units(tag, overridden, winner_for(layers, tag)))
+    }
+
+    if layers.product.get(tag) is some(overridden) and overridden.unit != limit.unit {
+      conflicts.push(:different_units(tag, overridden, winner_for(layers, tag)))
     }
   }
 
   conflicts
 }
 
-pub fn merge(layers: PerLayer<LimitsByTag>) -> MergedSet fails Refusal | EmptySet {
-  claim if succeeds {
-    every tag: Text { result.limits.get(tag) == most_specific(layers, tag) }
-  }
-
+pub fn merge(layers: PerLayer<EntriesByTag>) -> MergedSet fails Refusal | EmptySet {
+  claim if succeeds { is_merge_of(layers, result.limits) }
   claim (fails Refusal(_)) == any tag: Text { is_in_conflict(layers, tag) }
   claim (fails EmptySet(_))
     == (layers.base.is_empty() and layers.product.is_empty() and layers.temperature.is_empty())
@@ -213,9 +274,11 @@ pub fn merge(layers: PerLayer<LimitsByTag>) -> MergedSet fails Refusal | EmptySe
     }
   }
 
-  var limits = copy layers.base
-  override(edit limits, layers.product)
-  override(edit limits, layers.temperature)
+  var limits = Map<Text, Limit>()
+  limits.reserve(layers.base.size)
+  override(edit limits, :base, layers.base)
+  override(edit limits, :product, layers.product)
+  override(edit limits, :temperature, layers.temperature)
   if limits.is_empty() { fail EmptySet {} }
 
   conflicts = find_conflicts(layers, limits)

@@ -1,5 +1,4 @@
 import ./helpers { files }
-import ./layers { Layer }
 
 fn merged(base: Str, product: Str = "", temperature: Str = "") -> LimitsByTag {
   merge(layers.parse(files("units: C F\n{base}\n", "{product}\n", "{temperature}\n"))).limits
@@ -10,17 +9,30 @@ fn conflicts(base: Str, product: Str = "", temperature: Str = "") -> List<Confli
   []
 }
 
+// The one layer that's behind both ends.
+fn only_layer(limit: Limit) -> Layer {
+  behind = Layer.all.filter(layer => limit.low.source.of(layer))
+  expect behind.size == 1 and limit.high.source == limit.low.source
+  behind[0]
+}
+
+fn from_line(value: Number, layer: Layer, line_number: Int) -> TracedEnd {
+  var line_numbers = PerLayer<Int?> { base: none, product: none, temperature: none }
+  line_numbers.of(layer) = line_number
+  TracedEnd { value, line_numbers }
+}
+
 test "temperature wins over product, and product over base" {
   limits =
     merged("a C 1 9\nb C 1 9\nc C 1 9\nd C 1 9", "e C 2 8\nc C 2 8\nb C 2 8", "d C 3 7\nc C 3 7")
-  expect limits.map((tag, limit) => "{tag} {limit.low.to_int(:down)} {limit.layer}")
+  expect limits.map((tag, limit) => "{tag} {limit.low.value.to_int(:down)} {only_layer(limit)}")
     == ["a 1 base", "b 2 product", "c 3 temperature", "d 3 temperature", "e 2 product"]
 }
 
 test "low may equal high, but not pass it" {
   expect conflicts("a C 1.0 1\nb C 0 -0\nc C -10 -9\nd C 9 10").is_empty()
   expect conflicts("a C 0 1", "a C 1.000000001 1")
-    is [:low_above_high("a", Limit { layer: :product, .. })]
+    == [:low_above_high("a", from_line(1.000000001, :product, 1), from_line(1, :product, 1))]
 }
 
 test "a pair that's the wrong way round doesn't matter once it's overridden" {
@@ -28,12 +40,16 @@ test "a pair that's the wrong way round doesn't matter once it's overridden" {
 }
 
 test "every conflict is named" {
-  expect conflicts("a C 2 1\nb C 1 2\nc C 1 2", "b F 1 2", "b C 1 2\nc F 2 1") is [
-    :low_above_high("a", Limit { layer: :base, .. }),
-    :different_units("b", Limit { layer: :product, .. }, Limit { layer: :temperature, .. }),
-    :low_above_high("c", Limit { layer: :temperature, .. }),
-    :different_units("c", Limit { layer: :base, .. }, Limit { layer: :temperature, .. }),
+  found = conflicts("a C 2 1\nb C 1 2\nc C 1 2", "b F 1 2", "b C 1 2\nc F 2 1")
+  expect found is [
+    _,
+    :different_units("b", Entry { layer: :product, .. }, Entry { layer: :temperature, .. }),
+    _,
+    :different_units("c", Entry { layer: :base, .. }, Entry { layer: :temperature, .. }),
   ]
+  expect found[0] == :low_above_high("a", from_line(2, :base, 2), from_line(1, :base, 2))
+  expect found[2]
+    == :low_above_high("c", from_line(2, :temperature, 2), from_line(1, :temperature, 2))
 }
 
 test "one limit in any layer is enough" {

@@ -1,10 +1,11 @@
 // Words the merged limits, and the reasons that there may be none.
 import printf
 import ./cache { Served }
-import ./layers { BadLine, Layer, Limit, LineProblem, PerLayer }
+import ./ends { Limit, Source }
+import ./layers { BadLine, Layer, LineProblem, PerLayer }
 import ./limit_line { LineError, Number }
 import ./limits_server { KeepsChanging, Unavailable }
-import ./merge { Conflict }
+import ./merge { Conflict, TracedEnd }
 
 // Ends each answer, so that a console can tell a whole one from one that was cut off.
 pub const end_line = "end\n"
@@ -32,10 +33,24 @@ fn number(value: Number) -> Text {
   value.text().without_trailing_zeros()
 }
 
+fn source_text(source: Source) -> Text {
+  var text = ""
+  for layer in Layer.all {
+    if not source.of(layer) { continue }
+    if not text.is_empty() { text.push('+') }
+    text.add(layer.name)
+  }
+
+  text
+}
+
 fn limit_text(tag: Str, limit: Limit) -> Text {
   claim is_one_line(result)
 
-  line("limit {tag} {limit.unit} {number(limit.low)} {number(limit.high)} {limit.layer}")
+  Limit { unit, low, high } = limit
+  var sources = source_text(low.source)
+  if high.source != low.source { sources.add("/{source_text(high.source)}") }
+  line("limit {tag} {unit} {number(low.value)} {number(high.value)} {sources}")
 }
 
 fn revision_text(layer: Layer, revision: Str) -> Text {
@@ -86,17 +101,20 @@ pub fn errors(messages: [Text]) -> Text {
 
 fn place(layer: Layer, line_number: Int) -> Text { "{layer} line {line_number}" }
 
+fn traced_end(end: TracedEnd) -> Text {
+  places = Layer.all.filter_map(layer => place(layer, try end.line_numbers.of(layer)))
+  "{number(end.value)} ({places.join(" + ")})"
+}
+
 pub fn conflict(found: Conflict) -> Text {
   match found {
-    :different_case(tag, limit, first_tag, first) => {
-      source = place(limit.layer, limit.line_number)
+    :different_case(tag, winner, first_tag, first) => {
+      source = place(winner.layer, winner.line_number)
       first_source = place(first.layer, first.line_number)
       "{tag}: spelling ({source}) differs only in letter case from {first_tag} ({first_source})"
     }
-    :low_above_high(tag, limit) => {
-      source = place(limit.layer, limit.line_number)
-      "{tag}: low {number(limit.low)} ({source}) is above high {number(limit.high)} ({source})"
-    }
+    :low_above_high(tag, low, high) =>
+      "{tag}: low {traced_end(low)} is above high {traced_end(high)}"
     :different_units(tag, overridden, winner) => {
       winner_source = place(winner.layer, winner.line_number)
       overridden_source = place(overridden.layer, overridden.line_number)

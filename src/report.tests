@@ -7,11 +7,18 @@ test number {
 }
 
 test "a printed limit reads back as the same limit" (low: Number, high: Number, layer: Layer) {
-  printed = limit_text("oven", Limit { unit: "C", low, high, layer, line_number: 1 })
+  printed = limit_text("oven", Limit.new(layer, "C", low, high))
   words = printed.words().list()
   expect words.size == 6 and words[0] == "limit" and words[5] == layer.name
   expect limit_line.parse(words[1..5], Set.of(["C"]))
     == limit_line.LimitLine { tag: "oven", unit: "C", low, high }
+}
+
+test "a limit gives both sources if its ends have different ones" {
+  low = Limit.new(:product, "C", 160, 200).low
+  high = Limit.new(:temperature, "C", 100, 190).high
+  expect limit_text("oven", Limit { unit: "C", low, high })
+    == "limit oven C 160 190 product/temperature\n"
 }
 
 test "a line break in a message can't pass for a limit" {
