@@ -1,5 +1,5 @@
 // The three layers, and the reading of their files.
-import ./limit_line { LineError, Number }
+import ./limit_line { LineError, Setting }
 
 // From the least specific to the most.
 pub type Layer = base | product | temperature
@@ -15,7 +15,7 @@ pub fn PerLayer.of<T>(self, layer: Layer) -> edit T {
 }
 
 // What one line says about its tag, and where that line is.
-pub data Entry { unit: Text, low: Number, high: Number, layer: Layer, line_number: Int }
+pub data Entry { unit: Text, setting: Setting, layer: Layer, line_number: Int }
 
 pub type EntriesByTag = Map<Text, Entry>
 
@@ -72,17 +72,7 @@ spec fn is_limit_line(line: [u8], units: Set<Text>) -> Bool {
   is_text(line) and not is_skipped(line) and limit_line.is_valid(line.word_list(), units)
 }
 
-spec fn tag_of(line: [u8]) -> [u8] { line.word_list().first() else [] }
-
-// Whether the line says just this: the tag, the unit, then the low and then the high.
-spec fn says(line: [u8], tag: Text, entry: Entry) -> Bool {
-  words = line.word_list()
-  words.size == 4
-    and words[0] == tag
-    and words[1] == entry.unit
-    and limit_line.number_in(words[2]) == entry.low
-    and limit_line.number_in(words[3]) == entry.high
-}
+spec fn tag_of(line: [u8]) -> [u8] { limit_line.after_keyword(line.word_list()).first() else [] }
 
 // Whether `entries` is exactly what the lines from index `start` on say.
 spec fn is_reading_of(
@@ -96,7 +86,7 @@ spec fn is_reading_of(
     entry.layer == layer
       and 0 <= start < entry.line_number <= lines.size
       and is_limit_line(lines[entry.line_number - 1], units)
-      and says(lines[entry.line_number - 1], tag, entry)
+      and limit_line.says(lines[entry.line_number - 1].word_list(), tag, entry.unit, entry.setting)
   })
     and every index in max(start, 0)..lines.size {
       is_skipped(lines[index]) or any _, entry in entries { entry.line_number == index + 1 }
@@ -246,13 +236,7 @@ fn read_limits(layer: Layer, lines: [[u8]], start: Size, units: Set<Text>) -> En
       fail BadLine { layer, line_number, problem: :repeated_tag(parsed.tag, first.line_number) }
     }
 
-    entries[parsed.tag] = Entry {
-      unit: parsed.unit,
-      low: parsed.low,
-      high: parsed.high,
-      layer,
-      line_number,
-    }
+    entries[parsed.tag] = Entry { unit: parsed.unit, setting: parsed.setting, layer, line_number }
   }
 
   entries

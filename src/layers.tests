@@ -1,4 +1,5 @@
 import ./helpers { files }
+import ./limit_line { Number }
 
 // The other two layers set no limits.
 fn with_file(layer: Layer, file: [u8]) -> PerLayer<List<u8>> {
@@ -12,11 +13,11 @@ fn with_file(layer: Layer, file: [u8]) -> PerLayer<List<u8>> {
 test "each limit has its layer and its line" {
   parsed = parse(files("units: C bar\noven C 1 2\n", "\nfeed bar 3 4.5\n", "oven C -1 0\n"))
   expect parsed.base.entry_list().map(entry => (entry.key, entry.value))
-    == [("oven", Entry { unit: "C", low: 1, high: 2, layer: :base, line_number: 2 })]
+    == [("oven", Entry { unit: "C", setting: :pair(1, 2), layer: :base, line_number: 2 })]
   expect parsed.product.get("feed")
-    == Entry { unit: "bar", low: 3, high: 4.5, layer: :product, line_number: 2 }
+    == Entry { unit: "bar", setting: :pair(3, 4.5), layer: :product, line_number: 2 }
   expect parsed.temperature.get("oven")
-    == Entry { unit: "C", low: -1, high: 0, layer: :temperature, line_number: 1 }
+    == Entry { unit: "C", setting: :pair(-1, 0), layer: :temperature, line_number: 1 }
 }
 
 test "comments, blank lines, tabs, CR LF and a byte-order mark are allowed" {
@@ -49,6 +50,15 @@ test "a tag can't be set twice in one file" {
   expect parse(files("units: C\n", "oven C 1 2\nvat C 1 2\noven C 1 2")) fails BadLine {
     layer: :product,
     line_number: 3,
+    problem: :repeated_tag("oven", 1),
+  }
+}
+
+test "a tag has at most one line in a file, of whatever kind" {
+  lines = ["oven C 1 2", "low: oven C 1", "high: oven C 2"]
+  expect parse(files("units: C\n", "{each(lines)}\n{each(lines)}\n")) fails BadLine {
+    layer: :product,
+    line_number: 2,
     problem: :repeated_tag("oven", 1),
   }
 }

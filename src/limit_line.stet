@@ -1,13 +1,22 @@
-// Reads one limit line, such as `oven.temp C 160 200.5`.
+// Reads one line about a limit, such as `oven.temp C 160 200.5` or `high: oven.temp C 190`.
 
 // Limits are exact, so two of them never compare wrongly because of rounding.
 pub type Number = Decimal(9)
 
-// `low` may be above `high` here. That's only a conflict if no other layer overrides the pair.
-pub data LimitLine { tag: Text, unit: Text, low: Number, high: Number }
+// A `pair` is a limit line, and the others change a limit from the layers below.
+pub table Kind | field_count: Int | form: Str {
+  pair         | 4                | "TAG UNIT LOW HIGH"
+  low          | 4                | "low: TAG UNIT VALUE"
+  high         | 4                | "high: TAG UNIT VALUE"
+}
+
+// A low may be above its high here, since only the final pair has to be in order.
+pub type Setting = pair(low: Number, high: Number) | low(Number) | high(Number)
+
+pub data LimitLine { tag: Text, unit: Text, setting: Setting }
 
 pub type LineError =
-  | field_count(Int)
+  | field_count(Kind, Int)
   | bad_tag(Text)
   | undeclared_unit(Text)
   | not_decimal(Text)
@@ -68,28 +77,65 @@ pub spec fn number_in(word: [u8]) -> Number? {
   if spells_decimal(word) and word.utf8() is some(text) { Number.read(text) } else { none }
 }
 
-// A tag, a declared unit and two decimal numbers that fit.
+// The fields from the tag on.
+pub spec fn after_keyword(fields: [[u8]]) -> [[u8]] {
+  if fields.size > 0 and (fields[0] == "low:" or fields[0] == "high:") {
+    fields[1..]
+  } else {
+    fields
+  }
+}
+
+// A tag, a declared unit and two decimal numbers that fit, or after `low:` or `high:`, one number.
 pub spec fn is_valid(fields: [[u8]], units: Set<Text>) -> Bool {
+  rest = after_keyword(fields)
   fields.size == 4
-    and spells_name(fields[0])
-    and (any unit in units { unit == fields[1] })
-    and number_in(fields[2]) is not none
-    and number_in(fields[3]) is not none
+    and spells_name(rest[0])
+    and (any unit in units { unit == rest[1] })
+    and number_in(rest[2]) is not none
+    and (rest.size == 3 or number_in(rest[3]) is not none)
+}
+
+// Whether the fields say just this: any keyword, the tag, the unit, and then the numbers in order.
+pub spec fn says(fields: [[u8]], tag: Text, unit: Text, setting: Setting) -> Bool {
+  rest = after_keyword(fields)
+  rest.size >= 3 and rest[0] == tag and rest[1] == unit and match setting {
+    :pair(low, high) => fields.size == 4
+      and rest.size == 4
+      and number_in(rest[2]) == low
+      and number_in(rest[3]) == high
+    :low(value) => fields.size == 4 and fields[0] == "low:" and number_in(rest[2]) == value
+    :high(value) => fields.size == 4 and fields[0] == "high:" and number_in(rest[2]) == value
+  }
+}
+
+fn kind_of(fields: [Str]) -> Kind {
+  match fields {
+    ["low:", ..] => :low
+    ["high:", ..] => :high
+    else => :pair
+  }
 }
 
 pub fn parse(fields: [Str], units: Set<Text>) -> LimitLine {
   claim succeeds == is_valid(fields, units)
 
   // It's taken as it was written.
-  claim if succeeds {
-    result.tag == fields[0]
-      and result.unit == fields[1]
-      and number_in(fields[2]) == result.low
-      and number_in(fields[3]) == result.high
-  }
+  claim if succeeds { says(fields, result.tag, result.unit, result.setting) }
 
-  [tag, unit, low, high] = fields else fail LineError.field_count(fields.size)
+  kind = kind_of(fields)
+  if fields.size != kind.field_count { fail LineError.field_count(kind, fields.size) }
+
+  rest = if kind == :pair { fields } else { fields[1..] }
+  (tag, unit) = (rest[0], rest[1])
   if not is_name(tag) { fail LineError.bad_tag(tag) }
   if not units.has(unit) { fail LineError.undeclared_unit(unit) }
-  LimitLine { tag, unit, low: read_number(low), high: read_number(high) }
+
+  setting: Setting = match kind {
+    :pair => :pair(read_number(rest[2]), read_number(rest[3]))
+    :low => :low(read_number(rest[2]))
+    :high => :high(read_number(rest[2]))
+  }
+
+  LimitLine { tag, unit, setting }
 }

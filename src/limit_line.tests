@@ -2,13 +2,13 @@ fn read_line(line: Str) -> LimitLine { parse(line.words().list(), Set.of(["C", "
 
 test "a line has a tag, a unit, a low and a high" {
   expect read_line("10-TT_1.pv C -5 +200.50")
-    == LimitLine { tag: "10-TT_1.pv", unit: "C", low: -5, high: 200.5 }
+    == LimitLine { tag: "10-TT_1.pv", unit: "C", setting: :pair(-5, 200.5) }
 }
 
 test "a line with a field too few or too many is refused" {
-  expect read_line("oven C 1") fails LineError.field_count(3)
-  expect read_line("oven C 1 2 3") fails LineError.field_count(5)
-  expect read_line("oven C 1 2 # hot") fails LineError.field_count(6)
+  expect read_line("oven C 1") fails LineError.field_count(:pair, 3)
+  expect read_line("oven C 1 2 3") fails LineError.field_count(:pair, 5)
+  expect read_line("oven C 1 2 # hot") fails LineError.field_count(:pair, 6)
 }
 
 test "a tag is a plain name" {
@@ -26,6 +26,31 @@ test "only plain decimals are numbers" {
     each("-", "1e3", ".5", "5.", "1,5", "1.2.3", "--1", "-+1", "0x10", "1_0", "nan", "inf", "٣")
   expect read_line("oven C {word} 2") fails LineError.not_decimal(_)
   expect read_line("oven C 1 {word}") fails LineError.not_decimal(_)
+}
+
+test "a keyword says what a line does with its numbers" {
+  expect read_line("low: oven C -5") == LimitLine { tag: "oven", unit: "C", setting: :low(-5) }
+  expect read_line("high: low bar +2.5")
+    == LimitLine { tag: "low", unit: "bar", setting: :high(2.5) }
+}
+
+test "a keyword is a whole word, in lower case and with its colon" {
+  expect read_line("{each("low", "high")} C 1 2").setting == :pair(1, 2)
+  expect read_line("{each("Low:", "HIGH:", "low::", "low:oven")} C 1 2") fails LineError.bad_tag(_)
+}
+
+test "a wrong count of fields is held against the line's own keyword" {
+  expect read_line("low:") fails LineError.field_count(:low, 1)
+  expect read_line("low: oven C") fails LineError.field_count(:low, 3)
+  expect read_line("high: oven C 1 2") fails LineError.field_count(:high, 5)
+}
+
+test "after a keyword, the tag, the unit and the numbers are checked as in a limit line" {
+  (keyword, more) = each(("low:", ""), ("high:", ""))
+  expect read_line("{keyword} low: F x {more}") fails LineError.bad_tag("low:")
+  expect read_line("{keyword} oven F x {more}") fails LineError.undeclared_unit("F")
+  expect read_line("{keyword} oven C 1e3 {more}") fails LineError.not_decimal("1e3")
+  expect read_line("{keyword} oven C 0.0000000001 {more}") fails LineError.does_not_fit(_)
 }
 
 test "a number that doesn't fit is refused, and never rounded" {

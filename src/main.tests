@@ -312,6 +312,74 @@ test "output that's lost is reported" {
   })
 }
 
+// ## Lines that change the limit below them
+
+const plant_base = "units: C bar\noven C 150 220\nfeed bar 1.5 4\n"
+
+fn expect_limits(product: Str, temperature: Str, limits: [Str]) {
+  with_plant(() => {
+    publish_layers(plant_base, product, temperature)
+    expect run_command("p t")
+      == CommandResult { stdout: merged_answer(limits.map(limit => "limit {limit}\n").join("")) }
+  })
+}
+
+fn expect_errors(product: Str, temperature: Str, errors: [Str], base: Str = plant_base) {
+  with_plant(() => {
+    publish_layers(base, product, temperature)
+    expect run_command("p t")
+      == CommandResult { exit_code: 1, stderr: errors.map(error => "error: {error}\n").join("") }
+  })
+}
+
+test "a line can set one end, and leave the other alone" {
+  expect_limits("oven C 160 200\n", "low: feed bar 2\nhigh: oven C 190\n", [
+    "oven C 160 190 product/temperature",
+    "feed bar 2 4 temperature/base",
+  ])
+}
+
+test "ends from two layers have to be in order" {
+  expect_errors("low: oven C 195\n", "# hot\nhigh: oven C 190\n", [
+    "oven: low 195 (product line 1) is above high 190 (temperature line 2)",
+  ])
+}
+
+test "the base has no limit below it to change" {
+  expect_errors(
+    each("", "oven C 1 2\n"),
+    "",
+    ["oven: base line 2 changes a limit that no layer below sets"],
+    base: "units: C\nlow: oven C 1\n",
+  )
+}
+
+test "a low and a high from two layers don't add a tag" {
+  expect_errors("low: vat C 1\n", "high: vat C 2\n", [
+    "vat: product line 1 changes a limit that no layer below sets",
+    "vat: temperature line 1 changes a limit that no layer below sets",
+  ])
+}
+
+test "a line with no limit to change gives its tag no place, spelling or unit" {
+  expect_errors("low: Vat bar 1\n", "vat C 2 1\nVat C 1 2\n", [
+    "Vat: product line 1 changes a limit that no layer below sets",
+    "vat: low 2 (temperature line 1) is above high 1 (temperature line 1)",
+    "Vat: spelling (temperature line 2) differs only in letter case from vat (temperature line 1)",
+  ])
+}
+
+test "a bad line with a keyword is refused, before any conflict" {
+  (product, error) = each(
+    ("high: oven C 160 200\n", "line 1: expected the 4 fields high: TAG UNIT VALUE, but found 5"),
+    ("low: oven C\n", "line 1: expected the 4 fields low: TAG UNIT VALUE, but found 3"),
+    ("low: oven psi 1\n", "line 1: the unit 'psi' isn't declared in the base file"),
+    ("low: oven C 160\nhigh: oven C 200\n", "line 2: oven is already set on line 1"),
+    ("low: ovn C 1\noven C - 200\n", "line 2: '-' isn't a decimal number, such as -12.5"),
+  )
+  expect_errors(product, "", ["product {error}"])
+}
+
 // ## A console that keeps the tool running
 
 // Sends one request, and waits for its whole answer.

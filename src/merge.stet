@@ -1,5 +1,5 @@
 // Merges the layers, so that the most specific one wins.
-import ./ends { End, Limit, Side, TagEntries, is_limit_of, most_specific }
+import ./ends { End, Limit, Obstacle, Side, TagEntries, most_specific }
 import ./layers { EntriesByTag, Entry, Layer, PerLayer }
 import ./limit_line { Number }
 
@@ -18,11 +18,15 @@ pub type MergedSet { pub readonly limits: LimitsByTag }
 pub data TracedEnd { value: Number, line_numbers: PerLayer<Int?> }
 
 pub type Conflict =
+  | not_applied(tag: Text, entry: Entry, Obstacle)
   | different_case(tag: Text, winner: Entry, first_tag: Text, first: Entry)
   | low_above_high(tag: Text, low: TracedEnd, high: TracedEnd)
   | different_units(tag: Text, overridden: Entry, winner: Entry)
 
 pub data Refusal { conflicts: List<Conflict> }
+
+// A layer's lines that can't be applied, in the order of its file.
+type Obstacles = Map<Text, Obstacle>
 
 // No layer defines a limit, so the station would have no alarms.
 pub data EmptySet {}
@@ -39,22 +43,27 @@ spec fn entries_of(layers: PerLayer<EntriesByTag>, tag: Text) -> TagEntries {
   }
 }
 
-// Whether `limits` has just the layers' tags, each with the limit that its lines come to.
-spec fn is_merge_of(layers: PerLayer<EntriesByTag>, limits: LimitsByTag) -> Bool {
-  every tag: Text {
-    entries = entries_of(layers, tag)
-    if limits.get(tag) is some(limit) {
-      is_limit_of(entries, limit)
-    } else {
-      most_specific(entries) is none
-    }
-  }
+// The merge goes on as if the lines that can't be applied were comments.
+spec fn applied(layers: PerLayer<EntriesByTag>, tag: Text) -> TagEntries {
+  ends.applied_through(entries_of(layers, tag), :temperature)
 }
 
-// Where a tag first appears, counting through the layers from the base up.
+spec fn obstacle_at(layers: PerLayer<EntriesByTag>, layer: Layer, tag: Text) -> Obstacle? {
+  ends.obstacle_at(entries_of(layers, tag), layer)
+}
+
+spec fn is_all_applied(layers: PerLayer<EntriesByTag>, tag: Text) -> Bool {
+  every layer: Layer { obstacle_at(layers, layer, tag) is none }
+}
+
+// Where a tag's first limit line is, counting through the layers from the base up.
 spec fn first_place(layers: PerLayer<EntriesByTag>, tag: Text) -> Int? {
-  if layers.base.position(tag) is some(at) { return at }
-  if layers.product.position(tag) is some(at) { return layers.base.size + at }
+  if ends.is_limit_line(layers.base.get(tag)) { return layers.base.position(tag) }
+  if ends.is_limit_line(layers.product.get(tag)) {
+    return layers.base.size + (try layers.product.position(tag))
+  }
+
+  if not ends.is_limit_line(layers.temperature.get(tag)) { return none }
   layers.base.size + layers.product.size + (try layers.temperature.position(tag))
 }
 
@@ -76,7 +85,7 @@ spec fn is_out_of_order(entries: TagEntries) -> Bool {
 }
 
 spec fn is_in_conflict(layers: PerLayer<EntriesByTag>, tag: Text) -> Bool {
-  entries = entries_of(layers, tag)
+  entries = applied(layers, tag)
   most_specific(entries) is some(winner)
     and (not is_first_spelling(layers, tag)
       or is_out_of_order(entries)
@@ -94,12 +103,15 @@ spec fn is_trace_of(entries: TagEntries, side: Side, end: TracedEnd) -> Bool {
 
 // Whether the layers really have this conflict, between the very lines that it names.
 spec fn has_conflict(layers: PerLayer<EntriesByTag>, conflict: Conflict) -> Bool {
-  entries = entries_of(layers, tag_of(conflict))
+  entries = applied(layers, tag_of(conflict))
   match conflict {
+    :not_applied(tag, entry, obstacle) => any layer: Layer {
+      layers.of(layer).get(tag) == entry and obstacle_at(layers, layer, tag) == obstacle
+    }
     :different_case(tag, winner, first_tag, first) => looks_alike(tag, first_tag)
       and is_first_spelling(layers, first_tag)
       and most_specific(entries) == winner
-      and most_specific(entries_of(layers, first_tag)) == first
+      and most_specific(applied(layers, first_tag)) == first
     :low_above_high(_, low, high) => is_trace_of(entries, :low, low)
       and is_trace_of(entries, :high, high)
       and low.value > high.value
@@ -111,6 +123,7 @@ spec fn has_conflict(layers: PerLayer<EntriesByTag>, conflict: Conflict) -> Bool
 
 spec fn tag_of(conflict: Conflict) -> Text {
   match conflict {
+    :not_applied(tag, _, _) => tag
     :different_case(tag, _, _, _) | :low_above_high(tag, _, _) | :different_units(tag, _, _) => tag
   }
 }
@@ -122,14 +135,16 @@ spec fn leads(limits: LimitsByTag, tag: Text) -> Bool {
   }
 }
 
-fn override(edit limits: LimitsByTag, layer: Layer, overrides: EntriesByTag) {
-  claim every tag: Text {
-    if overrides.get(tag) is some(entry) {
-      limits.get(tag) == Limit.new(layer, entry.unit, entry.low, entry.high)
-    } else {
-      limits.get(tag) == (old limits).get(tag)
-    }
+fn override(edit limits: LimitsByTag, layers: PerLayer<EntriesByTag>, layer: Layer) -> Obstacles {
+  proved require every tag: Text {
+    ends.come_to(ends.applied_below(entries_of(layers, tag), layer), limits.get(tag))
   }
+
+  claim every tag: Text {
+    ends.come_to(ends.applied_through(entries_of(layers, tag), layer), limits.get(tag))
+  }
+
+  claim every tag: Text { result.get(tag) == obstacle_at(layers, layer, tag) }
 
   // A tag keeps its place, and the new ones follow in their own order.
   claim every tag: Text {
@@ -143,27 +158,26 @@ fn override(edit limits: LimitsByTag, layer: Layer, overrides: EntriesByTag) {
   claim every tag: Text, other: Text {
     if not (old limits).has(tag)
         and not (old limits).has(other)
-        and overrides.position(tag) is some(a)
-        and overrides.position(other) is some(b)
-        and a < b {
-      limits.position(tag) is some(x) and limits.position(other) is some(y) and x < y
+        and limits.position(tag) is some(x)
+        and limits.position(other) is some(y)
+        and x < y {
+      layers.of(layer).position(tag) is some(a)
+        and layers.of(layer).position(other) is some(b)
+        and a < b
     }
   }
 
-  for tag, entry in overrides {
-    invariant every done: Text, other: Text {
-      if not (old limits).has(done)
-          and not (old limits).has(other)
-          and not _rest.has(other)
-          and overrides.position(done) is some(a)
-          and overrides.position(other) is some(b)
-          and a < b {
-        limits.position(done) is some(x) and limits.position(other) is some(y) and x < y
-      }
+  var obstacles = Map<Text, Obstacle>()
+  for tag, entry in layers.of(layer) {
+    limit = ends.apply(layer, entry, limits.get(tag)) catch obstacle {
+      obstacles[tag] = obstacle
+      continue
     }
 
-    limits[tag] = Limit.new(layer, entry.unit, entry.low, entry.high)
+    limits[tag] = limit
   }
+
+  obstacles
 }
 
 // Maps each tag that differs only in letter case from an earlier one to the earliest of those.
@@ -200,9 +214,19 @@ fn find_respellings(limits: LimitsByTag) -> Map<Text, Text> {
   respellings
 }
 
-// The most specific line for a tag that has a limit.
-fn winner_for(layers: PerLayer<EntriesByTag>, tag: Text) -> read Entry {
-  layers.temperature.get(tag) else layers.product.get(tag) else layers.base[tag]
+fn applied_entry(entries: EntriesByTag, obstacles: Obstacles, tag: Text) -> read Entry? {
+  if obstacles.has(tag) { none } else { entries.get(tag) }
+}
+
+// The most specific line that was applied, for a tag that has a limit.
+fn winner_for(
+  layers: PerLayer<EntriesByTag>,
+  obstacles: PerLayer<Obstacles>,
+  tag: Text,
+) -> read Entry {
+  applied_entry(layers.temperature, obstacles.temperature, tag)
+    else applied_entry(layers.product, obstacles.product, tag)
+    else layers.base[tag]
 }
 
 fn trace_end(layers: PerLayer<EntriesByTag>, tag: Text, end: End) -> TracedEnd {
@@ -214,15 +238,31 @@ fn trace_end(layers: PerLayer<EntriesByTag>, tag: Text, end: End) -> TracedEnd {
   TracedEnd { value: end.value, line_numbers }
 }
 
-fn find_conflicts(layers: PerLayer<EntriesByTag>, limits: LimitsByTag) -> List<Conflict> {
-  proved require is_merge_of(layers, limits)
+fn find_conflicts(
+  layers: PerLayer<EntriesByTag>,
+  obstacles: PerLayer<Obstacles>,
+  limits: LimitsByTag,
+) -> List<Conflict> {
+  proved require every layer: Layer, tag: Text {
+    obstacles.of(layer).get(tag) == obstacle_at(layers, layer, tag)
+  }
+
+  proved require every tag: Text { ends.come_to(applied(layers, tag), limits.get(tag)) }
   proved require every tag: Text { leads(limits, tag) == is_first_spelling(layers, tag) }
   claim every conflict in result { has_conflict(layers, conflict) }
   claim every conflict: Conflict { not has_conflict(layers, conflict) or result.has(conflict) }
-  claim result.is_empty() == every tag: Text { not is_in_conflict(layers, tag) }
+  claim result.is_empty() == every tag: Text {
+    not is_in_conflict(layers, tag) and is_all_applied(layers, tag)
+  }
+
+  var conflicts = List<Conflict>()
+  for layer in Layer.all {
+    for tag, obstacle in obstacles.of(layer) {
+      conflicts.push(:not_applied(tag, layers.of(layer)[tag], obstacle))
+    }
+  }
 
   respellings = find_respellings(limits)
-  var conflicts = List<Conflict>()
   for tag, limit in limits {
     invariant every conflict in conflicts { has_conflict(layers, conflict) }
     invariant every conflict: Conflict {
@@ -233,8 +273,8 @@ fn find_conflicts(layers: PerLayer<EntriesByTag>, limits: LimitsByTag) -> List<C
       == every done: Text { _rest.has(done) or not is_in_conflict(layers, done) }
 
     if respellings.get(tag) is some(first_tag) {
-      first = winner_for(layers, first_tag)
-      conflicts.push(:different_case(tag, winner_for(layers, tag), first_tag, first))
+      first = winner_for(layers, obstacles, first_tag)
+      conflicts.push(:different_case(tag, winner_for(layers, obstacles, tag), first_tag, first))
     }
 
     if limit.low.value > limit.high.value {
@@ -242,12 +282,14 @@ fn find_conflicts(layers: PerLayer<EntriesByTag>, limits: LimitsByTag) -> List<C
       conflicts.push(:low_above_high(tag, low, trace_end(layers, tag, limit.high)))
     }
 
-    if layers.base.get(tag) is some(overridden) and overridden.unit != limit.unit {
-      conflicts.push(:different_units(tag, overridden, winner_for(layers, tag)))
+    if applied_entry(layers.base, obstacles.base, tag) is some(overridden)
+        and overridden.unit != limit.unit {
+      conflicts.push(:different_units(tag, overridden, winner_for(layers, obstacles, tag)))
     }
 
-    if layers.product.get(tag) is some(overridden) and overridden.unit != limit.unit {
-      conflicts.push(:different_units(tag, overridden, winner_for(layers, tag)))
+    if applied_entry(layers.product, obstacles.product, tag) is some(overridden)
+        and overridden.unit != limit.unit {
+      conflicts.push(:different_units(tag, overridden, winner_for(layers, obstacles, tag)))
     }
   }
 
@@ -255,8 +297,17 @@ fn find_conflicts(layers: PerLayer<EntriesByTag>, limits: LimitsByTag) -> List<C
 }
 
 pub fn merge(layers: PerLayer<EntriesByTag>) -> MergedSet fails Refusal | EmptySet {
-  claim if succeeds { is_merge_of(layers, result.limits) }
-  claim (fails Refusal(_)) == any tag: Text { is_in_conflict(layers, tag) }
+  // Every line counts: none is left out here for being one that can't be applied.
+  claim if succeeds {
+    every tag: Text {
+      ends.come_to(entries_of(layers, tag), result.limits.get(tag))
+    }
+  }
+
+  claim (fails Refusal(_)) == any tag: Text {
+    is_in_conflict(layers, tag) or not is_all_applied(layers, tag)
+  }
+
   claim (fails EmptySet(_))
     == (layers.base.is_empty() and layers.product.is_empty() and layers.temperature.is_empty())
 
@@ -276,12 +327,12 @@ pub fn merge(layers: PerLayer<EntriesByTag>) -> MergedSet fails Refusal | EmptyS
 
   var limits = Map<Text, Limit>()
   limits.reserve(layers.base.size)
-  override(edit limits, :base, layers.base)
-  override(edit limits, :product, layers.product)
-  override(edit limits, :temperature, layers.temperature)
-  if limits.is_empty() { fail EmptySet {} }
+  base = override(edit limits, layers, :base)
+  product = override(edit limits, layers, :product)
+  temperature = override(edit limits, layers, :temperature)
 
-  conflicts = find_conflicts(layers, limits)
+  conflicts = find_conflicts(layers, PerLayer { base, product, temperature }, limits)
   if not conflicts.is_empty() { fail Refusal { conflicts } }
+  if limits.is_empty() { fail EmptySet {} }
   MergedSet { limits }
 }

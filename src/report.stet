@@ -108,6 +108,13 @@ fn traced_end(end: TracedEnd) -> Text {
 
 pub fn conflict(found: Conflict) -> Text {
   match found {
+    :not_applied(tag, entry, obstacle) => {
+      reason = match obstacle {
+        :no_limit_below => "changes a limit that no layer below sets"
+      }
+
+      "{tag}: {place(entry.layer, entry.line_number)} {reason}"
+    }
     :different_case(tag, winner, first_tag, first) => {
       source = place(winner.layer, winner.line_number)
       first_source = place(first.layer, first.line_number)
@@ -145,7 +152,8 @@ fn line_problem(problem: LineProblem) -> Text {
 
 fn line_error(error: LineError) -> Text {
   match error {
-    :field_count(count) => "expected the 4 fields TAG UNIT LOW HIGH, but found {count}"
+    :field_count(kind, count) =>
+      "expected the {kind.field_count} fields {kind.form}, but found {count}"
     :bad_tag(tag) => "the tag '{tag}' {limit_line.name_rule}"
     :undeclared_unit(unit) => "the unit '{unit}' isn't declared in the base file"
     :not_decimal(word) => "'{word}' isn't a decimal number, such as -12.5"

@@ -1,3 +1,15 @@
+import ./ends { End }
+
+fn end_from(layer: Layer, value: Number) -> End {
+  source = PerLayer {
+    base: layer == :base,
+    product: layer == :product,
+    temperature: layer == :temperature,
+  }
+
+  End { value, source }
+}
+
 test number {
   0           => "0"
   100         => "100"
@@ -7,16 +19,17 @@ test number {
 }
 
 test "a printed limit reads back as the same limit" (low: Number, high: Number, layer: Layer) {
-  printed = limit_text("oven", Limit.new(layer, "C", low, high))
+  printed =
+    limit_text("oven", Limit { unit: "C", low: end_from(layer, low), high: end_from(layer, high) })
   words = printed.words().list()
   expect words.size == 6 and words[0] == "limit" and words[5] == layer.name
   expect limit_line.parse(words[1..5], Set.of(["C"]))
-    == limit_line.LimitLine { tag: "oven", unit: "C", low, high }
+    == limit_line.LimitLine { tag: "oven", unit: "C", setting: :pair(low, high) }
 }
 
 test "a limit gives both sources if its ends have different ones" {
-  low = Limit.new(:product, "C", 160, 200).low
-  high = Limit.new(:temperature, "C", 100, 190).high
+  low = end_from(:product, 160)
+  high = end_from(:temperature, 190)
   expect limit_text("oven", Limit { unit: "C", low, high })
     == "limit oven C 160 190 product/temperature\n"
 }
