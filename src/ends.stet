@@ -2,7 +2,7 @@
 import ./layers { Entry, Layer, PerLayer }
 import ./limit_line { Number }
 
-// Which layers are behind an end. The least specific of them set it.
+// Which layers are behind an end. The least specific of them set it, and the others shifted it.
 pub type Source = PerLayer<Bool>
 
 pub data End { value: Number, source: Source }
@@ -10,7 +10,7 @@ pub data End { value: Number, source: Source }
 pub data Limit { unit: Text, low: End, high: End }
 
 // Why a line can't be applied.
-pub type Obstacle = no_limit_below
+pub type Obstacle = no_limit_below | out_of_range
 
 // ## What a tag's lines come to
 // The claims hold the code to these definitions, so don't merge the two.
@@ -34,7 +34,14 @@ pub spec fn value_set(entry: Entry?, side: Side) -> Number? {
     :pair(low, high) => if side == :low { low } else { high }
     :low(value) => if side == :low { value } else { none }
     :high(value) => if side == :high { value } else { none }
+    :shift(_, _) => none
   }
+}
+
+// What a line adds to an end, in billionths.
+pub spec fn amount(entry: Entry?, side: Side) -> Int {
+  some(Entry { setting: :shift(low, high), .. }) = entry else return 0
+  if side == :low { low.units } else { high.units }
 }
 
 // The most specific layer that sets an end.
@@ -45,13 +52,23 @@ spec fn setter(entries: TagEntries, side: Side) -> Layer? {
   none
 }
 
-// An end's value, in billionths.
+// A layer's shift only counts if it's above the layer that sets that end.
+spec fn shift_by(entries: TagEntries, side: Side, layer: Layer) -> Int {
+  if setter(entries, side) is some(from) and Int(layer) > Int(from) {
+    amount(entries.of(layer), side)
+  } else {
+    0
+  }
+}
+
+// An end's value, in billionths. A claim's sums are exact, so they can't wrap or round.
 pub spec fn exact_value(entries: TagEntries, side: Side) -> Int? {
-  (try value_set(entries.of(try setter(entries, side)), side)).units
+  start = try value_set(entries.of(try setter(entries, side)), side)
+  start.units + shift_by(entries, side, :product) + shift_by(entries, side, :temperature)
 }
 
 pub spec fn is_behind(entries: TagEntries, side: Side, layer: Layer) -> Bool {
-  setter(entries, side) == layer
+  setter(entries, side) == layer or shift_by(entries, side, layer) != 0
 }
 
 spec fn is_end_of(entries: TagEntries, side: Side, end: End) -> Bool {
@@ -71,10 +88,16 @@ pub spec fn is_limit_line(entry: Entry?) -> Bool {
   entry is some(line) and line.setting is :pair(_, _)
 }
 
+spec fn leaves_range(entry: Entry?, below: TagEntries, side: Side) -> Bool {
+  exact_value(below, side) is some(value)
+    and not (-9_223_372_036_854_775_808 <= value + amount(entry, side) <= 9_223_372_036_854_775_807)
+}
+
 // What keeps a line from being applied on top of the lines below it.
 spec fn obstacle_to(entry: Entry?, below: TagEntries) -> Obstacle? {
   if entry is none or is_limit_line(entry) { return none }
   if not is_limit_line(below.base) and not is_limit_line(below.product) { return :no_limit_below }
+  if leaves_range(entry, below, :low) or leaves_range(entry, below, :high) { return :out_of_range }
   none
 }
 
@@ -114,6 +137,14 @@ fn set_by(layer: Layer, value: Number) -> End {
   End { value, source }
 }
 
+fn shifted_by(layer: Layer, take end: End, offset: Number) -> End fails Obstacle {
+  if offset == 0 { return end }
+
+  end.value = end.value.checked_add(offset) else fail Obstacle.out_of_range
+  end.source.of(layer) = true
+  end
+}
+
 fn needed(below: read Limit?) -> read Limit fails Obstacle {
   below else fail Obstacle.no_limit_below
 }
@@ -124,6 +155,8 @@ pub fn apply(layer: Layer, entry: Entry, below: read Limit?) -> Limit fails Obst
     :pair(low, high) => (set_by(layer, low), set_by(layer, high))
     :low(value) => (set_by(layer, value), needed(below).high)
     :high(value) => (needed(below).low, set_by(layer, value))
+    :shift(low, high) =>
+      (shifted_by(layer, needed(below).low, low), shifted_by(layer, needed(below).high, high))
   }
 
   Limit { unit: entry.unit, low, high }

@@ -72,7 +72,10 @@ spec fn is_limit_line(line: [u8], units: Set<Text>) -> Bool {
   is_text(line) and not is_skipped(line) and limit_line.is_valid(line.word_list(), units)
 }
 
-spec fn tag_of(line: [u8]) -> [u8] { limit_line.after_keyword(line.word_list()).first() else [] }
+spec fn tag_of(line: [u8]) -> [u8] {
+  words = line.word_list()
+  words.get(limit_line.tag_index(words)) else []
+}
 
 // Whether `entries` is exactly what the lines from index `start` on say.
 spec fn is_reading_of(

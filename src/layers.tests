@@ -55,7 +55,7 @@ test "a tag can't be set twice in one file" {
 }
 
 test "a tag has at most one line in a file, of whatever kind" {
-  lines = ["oven C 1 2", "low: oven C 1", "high: oven C 2"]
+  lines = ["oven C 1 2", "low: oven C 1", "high: oven C 2", "shift: oven C 0 0"]
   expect parse(files("units: C\n", "{each(lines)}\n{each(lines)}\n")) fails BadLine {
     layer: :product,
     line_number: 2,

@@ -8,10 +8,15 @@ pub table Kind | field_count: Int | form: Str {
   pair         | 4                | "TAG UNIT LOW HIGH"
   low          | 4                | "low: TAG UNIT VALUE"
   high         | 4                | "high: TAG UNIT VALUE"
+  shift        | 5                | "shift: TAG UNIT LOW HIGH"
 }
 
 // A low may be above its high here, since only the final pair has to be in order.
-pub type Setting = pair(low: Number, high: Number) | low(Number) | high(Number)
+pub type Setting =
+  | pair(low: Number, high: Number)
+  | low(Number)
+  | high(Number)
+  | shift(low: Number, high: Number)
 
 pub data LimitLine { tag: Text, unit: Text, setting: Setting }
 
@@ -77,42 +82,50 @@ pub spec fn number_in(word: [u8]) -> Number? {
   if spells_decimal(word) and word.utf8() is some(text) { Number.read(text) } else { none }
 }
 
-// The fields from the tag on.
-pub spec fn after_keyword(fields: [[u8]]) -> [[u8]] {
-  if fields.size > 0 and (fields[0] == "low:" or fields[0] == "high:") {
-    fields[1..]
-  } else {
-    fields
-  }
+spec fn begins_with(fields: [[u8]], keyword: [u8]) -> Bool {
+  fields.size > 0 and fields[0] == keyword
 }
 
-// A tag, a declared unit and two decimal numbers that fit, or after `low:` or `high:`, one number.
+spec fn has_keyword(fields: [[u8]]) -> Bool {
+  begins_with(fields, "low:") or begins_with(fields, "high:") or begins_with(fields, "shift:")
+}
+
+// Where the tag is among the fields.
+pub spec fn tag_index(fields: [[u8]]) -> Int {
+  if has_keyword(fields) { 1 } else { 0 }
+}
+
+// A tag, a declared unit and two decimal numbers that fit, with or without `shift:` before them.
+// After `low:` or `high:`, there's just one number.
 pub spec fn is_valid(fields: [[u8]], units: Set<Text>) -> Bool {
-  rest = after_keyword(fields)
-  fields.size == 4
-    and spells_name(rest[0])
-    and (any unit in units { unit == rest[1] })
-    and number_in(rest[2]) is not none
-    and (rest.size == 3 or number_in(rest[3]) is not none)
+  at = tag_index(fields)
+  fields.size == (if begins_with(fields, "shift:") { 5 } else { 4 })
+    and spells_name(fields[at])
+    and (any unit in units { unit == fields[at + 1] })
+    and number_in(fields[at + 2]) is not none
+    and number_in(fields[fields.size - 1]) is not none
 }
 
 // Whether the fields say just this: any keyword, the tag, the unit, and then the numbers in order.
 pub spec fn says(fields: [[u8]], tag: Text, unit: Text, setting: Setting) -> Bool {
-  rest = after_keyword(fields)
-  rest.size >= 3 and rest[0] == tag and rest[1] == unit and match setting {
-    :pair(low, high) => fields.size == 4
-      and rest.size == 4
-      and number_in(rest[2]) == low
-      and number_in(rest[3]) == high
-    :low(value) => fields.size == 4 and fields[0] == "low:" and number_in(rest[2]) == value
-    :high(value) => fields.size == 4 and fields[0] == "high:" and number_in(rest[2]) == value
-  }
+  at = tag_index(fields)
+  fields.size == (if setting is :shift(_, _) { 5 } else { 4 })
+    and fields[at] == tag
+    and fields[at + 1] == unit
+    and match setting {
+      :pair(low, high) => at == 0 and number_in(fields[2]) == low and number_in(fields[3]) == high
+      :low(value) => fields[0] == "low:" and number_in(fields[3]) == value
+      :high(value) => fields[0] == "high:" and number_in(fields[3]) == value
+      :shift(low, high) =>
+        fields[0] == "shift:" and number_in(fields[3]) == low and number_in(fields[4]) == high
+    }
 }
 
 fn kind_of(fields: [Str]) -> Kind {
   match fields {
     ["low:", ..] => :low
     ["high:", ..] => :high
+    ["shift:", ..] => :shift
     else => :pair
   }
 }
@@ -135,6 +148,7 @@ pub fn parse(fields: [Str], units: Set<Text>) -> LimitLine {
     :pair => :pair(read_number(rest[2]), read_number(rest[3]))
     :low => :low(read_number(rest[2]))
     :high => :high(read_number(rest[2]))
+    :shift => :shift(read_number(rest[2]), read_number(rest[3]))
   }
 
   LimitLine { tag, unit, setting }

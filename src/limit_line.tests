@@ -32,10 +32,12 @@ test "a keyword says what a line does with its numbers" {
   expect read_line("low: oven C -5") == LimitLine { tag: "oven", unit: "C", setting: :low(-5) }
   expect read_line("high: low bar +2.5")
     == LimitLine { tag: "low", unit: "bar", setting: :high(2.5) }
+  expect read_line("shift: oven C +1 -2")
+    == LimitLine { tag: "oven", unit: "C", setting: :shift(1, -2) }
 }
 
 test "a keyword is a whole word, in lower case and with its colon" {
-  expect read_line("{each("low", "high")} C 1 2").setting == :pair(1, 2)
+  expect read_line("{each("low", "high", "shift")} C 1 2").setting == :pair(1, 2)
   expect read_line("{each("Low:", "HIGH:", "low::", "low:oven")} C 1 2") fails LineError.bad_tag(_)
 }
 
@@ -43,14 +45,16 @@ test "a wrong count of fields is held against the line's own keyword" {
   expect read_line("low:") fails LineError.field_count(:low, 1)
   expect read_line("low: oven C") fails LineError.field_count(:low, 3)
   expect read_line("high: oven C 1 2") fails LineError.field_count(:high, 5)
+  expect read_line("shift: oven C 1 2 3") fails LineError.field_count(:shift, 6)
 }
 
 test "after a keyword, the tag, the unit and the numbers are checked as in a limit line" {
-  (keyword, more) = each(("low:", ""), ("high:", ""))
+  (keyword, more) = each(("low:", ""), ("high:", ""), ("shift:", "0"))
   expect read_line("{keyword} low: F x {more}") fails LineError.bad_tag("low:")
   expect read_line("{keyword} oven F x {more}") fails LineError.undeclared_unit("F")
   expect read_line("{keyword} oven C 1e3 {more}") fails LineError.not_decimal("1e3")
   expect read_line("{keyword} oven C 0.0000000001 {more}") fails LineError.does_not_fit(_)
+  expect read_line("shift: oven C 0 .5") fails LineError.not_decimal(".5")
 }
 
 test "a number that doesn't fit is refused, and never rounded" {

@@ -369,10 +369,93 @@ test "a line with no limit to change gives its tag no place, spelling or unit" {
   ])
 }
 
+test "two shifts add up exactly, and an amount of zero leaves its end alone" {
+  expect_limits(
+    "shift: oven C +10 -20\nshift: feed bar 0.1 0\n",
+    "shift: oven C 0 -5\nshift: feed bar 0.2 -0.0\n",
+    [
+      "oven C 160 195 base+product/base+product+temperature",
+      "feed bar 1.8 4 base+product+temperature/base",
+    ],
+  )
+}
+
+test "setting an end discards the shifts below it, and a pair may be out of order on the way" {
+  expect_limits(
+    "shift: oven C 100 0\nshift: feed bar 1 1\nglue C 40 60\nlow C 1 2\n",
+    "low: oven C 155\nshift: glue C -2 -2\nshift: low C 0 0\n",
+    [
+      "oven C 155 220 temperature/base",
+      "feed bar 2.5 5 base+product",
+      "glue C 38 58 product+temperature",
+      "low C 1 2 product",
+    ],
+  )
+}
+
+test "a refusal names every line behind each end, and a shift of zero can't change the unit" {
+  expect_errors("low: oven C 195\nhigh: feed bar 3\n", "shift: oven C 0 -30\nshift: feed C 0 0\n", [
+    "oven: low 195 (product line 1) is above high 190 (base line 2 + temperature line 1)",
+    "feed: unit C (temperature line 2) differs from bar (base line 3)",
+    "feed: unit C (temperature line 2) differs from bar (product line 2)",
+  ])
+}
+
+test "a shift may bring the ends together" {
+  expect_limits("low: oven C 195\nhigh: feed bar 3\n", "shift: oven C 0 -25\n", [
+    "oven C 195 195 product/base+temperature",
+    "feed bar 1.5 3 base/product",
+  ])
+}
+
+test "lines that can't be applied come first, by layer and line, even if they're overridden" {
+  expect_errors(
+    "tank C 9 1\nhigh: Oven C 200\nshift: feed bar 0 9223372033\n",
+    "low: Oven C 1\nfeed bar 1 2\n",
+    [
+      "Oven: product line 2 changes a limit that no layer below sets",
+      "feed: product line 3 shifts a limit out of range",
+      "Oven: temperature line 1 changes a limit that no layer below sets",
+      "tank: low 9 (product line 1) is above high 1 (product line 1)",
+    ],
+  )
+}
+
+test "a shift may reach the largest number" {
+  expect_limits("shift: feed bar 0 9223372032.854775807\n", "", [
+    "oven C 150 220 base",
+    "feed bar 1.5 9223372036.854775807 base/base+product",
+  ])
+}
+
+test "a shift may reach the smallest number" {
+  expect_limits("shift: feed bar -9223372036.854775808 0\n", "shift: feed bar -1.5 0\n", [
+    "oven C 150 220 base",
+    "feed bar -9223372036.854775808 4 base+product+temperature/base",
+  ])
+}
+
+test "a shift that's just out of range is refused, even if the next would bring it back" {
+  (amounts, back) = each(("0 9223372034.854775808", "0 -1"), ("-9223372035.854775809 0", "1 0"))
+  expect_errors(
+    "shift: vat C {amounts}\n",
+    "shift: vat C {back}\n",
+    ["vat: product line 1 shifts a limit out of range"],
+    base: "units: C\nvat C -1 2\n",
+  )
+}
+
+test "neither end nor the unit of a shift that's out of range counts in the rest of the merge" {
+  expect_errors("shift: oven bar 100 9223372036\n", "", [
+    "oven: product line 1 shifts a limit out of range",
+  ])
+}
+
 test "a bad line with a keyword is refused, before any conflict" {
   (product, error) = each(
     ("high: oven C 160 200\n", "line 1: expected the 4 fields high: TAG UNIT VALUE, but found 5"),
     ("low: oven C\n", "line 1: expected the 4 fields low: TAG UNIT VALUE, but found 3"),
+    ("shift: oven C -5\n", "line 1: expected the 5 fields shift: TAG UNIT LOW HIGH, but found 4"),
     ("low: oven psi 1\n", "line 1: the unit 'psi' isn't declared in the base file"),
     ("low: oven C 160\nhigh: oven C 200\n", "line 2: oven is already set on line 1"),
     ("low: ovn C 1\noven C - 200\n", "line 2: '-' isn't a decimal number, such as -12.5"),
@@ -421,6 +504,30 @@ test "a stored copy fails a request even if its set is cached, and the set stays
         + "error: can't fetch the temperature layer: the response is a proxy's stored copy\nend\n"
         + answer.replace("set merged", "set cached"),
     }
+  })
+}
+
+test "one band's shift applies to each product's own limit, cached or not" {
+  with_plant(() => {
+    publish_layers(plant_base, "oven C 160 170\n", "shift: oven C 0 -5\n")
+    Peers.publish("products/q", "")
+    console = start_command("")
+    var answers = ["p t", "q t", "p t"].map(request => ask(console, request))
+    Peers.publish("base", plant_base.replace("150 220", "150 210"))
+    answers.push(ask(console, "q t"))
+
+    expected = [
+      ("merged", "160 165 product/product+temperature"),
+      ("merged", "150 215 base/base+temperature"),
+      ("cached", "160 165 product/product+temperature"),
+      ("merged", "150 205 base/base+temperature"),
+    ]
+    expect answers.map(
+      answer => answer.lines().filter(line => not line.starts_with("revision ")).join("\n")
+    )
+      == expected.map(
+        ((origin, oven)) => "set {origin}\nlimit oven C {oven}\nlimit feed bar 1.5 4 base\nend"
+      )
   })
 }
 

@@ -111,6 +111,7 @@ pub fn conflict(found: Conflict) -> Text {
     :not_applied(tag, entry, obstacle) => {
       reason = match obstacle {
         :no_limit_below => "changes a limit that no layer below sets"
+        :out_of_range => "shifts a limit out of range"
       }
 
       "{tag}: {place(entry.layer, entry.line_number)} {reason}"
