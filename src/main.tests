@@ -1,5 +1,10 @@
 // These tests run the real main against a fake limits server, on a simulated machine.
+import arrays
+import ./cache { Cache }
+import ./helpers
+import ./layers { BadLine, PerLayer }
 import ./limit_line
+import ./merge { EmptySet, Refusal }
 import server/scenarios {
   CommandResult, FakeResponse, HostProcess, PeerRequest, Peers, becomes_true, peer_address,
   run_command, set_peer, start_command,
@@ -547,23 +552,68 @@ type ModelNumber = Int where -1 <= it <= 1
 type ModelProduct = widget | gadget
 type ModelBand = hot | cold
 type ModelFile = base | product(ModelProduct) | temperature(ModelBand)
-type ModelPair = ordered(ModelNumber) | any_two(ModelNumber, ModelNumber) | in_bar(ModelNumber)
-data ModelLine { unit: Text, low: Int, high: Int }
+type ModelUnit = celsius | bar
+
+// The model only has whole numbers, so this is the largest that's in range.
+const model_max = 9_223_372_036
+
+table ModelAmount | value: Int {
+  zero            | 0
+  up              | 1
+  down            | -1
+  far_up          | model_max
+  far_down        | -model_max
+}
+
+type ModelPair =
+  | ordered(ModelNumber)
+  | any_two(ModelNumber, ModelNumber)
+  | in_bar(ModelNumber)
+  | only_low(ModelUnit, ModelNumber)
+  | only_high(ModelUnit, ModelNumber)
+  | shift(ModelUnit, ModelAmount, ModelAmount)
+
+// `ends` has the line's number for the low and for the high, if it has one.
+data ModelLine { keyword: Text = "", unit: Text, ends: [Int?; 2] }
 
 type Action = set(ModelFile, ModelTag, ModelPair) | empty(ModelFile) | ask(ModelProduct, ModelBand)
 type Actions = List<Action> where it.size <= 24
 type ModelFiles = Map<ModelFile, Map<ModelTag, ModelLine>>
 
+fn ModelUnit.spelling(self) -> Str {
+  if self == :bar { "bar" } else { "C" }
+}
+
 fn model_line(pair: ModelPair) -> ModelLine {
   match pair {
-    :ordered(low) => ModelLine { unit: "C", low, high: low + 10 }
-    :any_two(low, high) => ModelLine { unit: "C", low, high }
-    :in_bar(low) => ModelLine { unit: "bar", low, high: low + 10 }
+    :ordered(low) => ModelLine { unit: "C", ends: [low, low + 10] }
+    :any_two(low, high) => ModelLine { unit: "C", ends: [low, high] }
+    :in_bar(low) => ModelLine { unit: "bar", ends: [low, low + 10] }
+    :only_low(unit, low) => ModelLine { keyword: "low: ", unit: unit.spelling(), ends: [low, none] }
+    :only_high(unit, high) => ModelLine {
+      keyword: "high: ",
+      unit: unit.spelling(),
+      ends: [none, high],
+    }
+    :shift(unit, low, high) => ModelLine {
+      keyword: "shift: ",
+      unit: unit.spelling(),
+      ends: [low.value, high.value],
+    }
   }
 }
 
+fn model_text(lines: Map<ModelTag, ModelLine>) -> Text {
+  lines
+    .map((tag, line) => {
+      numbers = line.ends.filter_map(end => "{try end}").join(" ")
+      "{line.keyword}{tag.spelling} {line.unit} {numbers}\n"
+    })
+    .join("")
+}
+
 fn publish_model(file: ModelFile, lines: Map<ModelTag, ModelLine>) {
-  text = lines.map((tag, line) => "{tag.spelling} {line.unit} {line.low} {line.high}\n").join("")
+  text = model_text(lines)
   match file {
     :base => Peers.publish("base", "units: C bar\n{text}")
     :product(product) => Peers.publish("products/{product}", text)
@@ -576,8 +626,35 @@ data ModelSource { layer: Str, line_number: Int, line: ModelLine }
 
 fn ModelSource.place(self) -> Text { "{@layer} line {@line_number}" }
 
+data ModelEnd { value: Int, layers: Text, places: Text }
+
+// Looks down from the most specific line, until one sets the low (side 0) or the high (side 1).
+fn model_end(defined: [ModelSource], side: Int) -> ModelEnd {
+  var value = 0, behind = List<ModelSource>()
+  for source in defined.reversed() {
+    number = source.line.ends[side] else continue
+    is_shift = source.line.keyword == "shift: "
+    if is_shift and number == 0 { continue }
+
+    value += number
+    behind.insert(0, source)
+    if not is_shift { break }
+  }
+
+  ModelEnd {
+    value,
+    layers: behind.map(source => Text(source.layer)).join("+"),
+    places: behind.map(source => source.place()).join(" + "),
+  }
+}
+
 // The whole answer, with `set merged` whether or not the set was cached.
-fn model_answer(files: ModelFiles, product: ModelProduct, band: ModelBand) -> Text {
+fn model_answer(
+  files: ModelFiles,
+  product: ModelProduct,
+  band: ModelBand,
+  revision: fn(Str) -> Int,
+) -> Text {
   from_the_base_up: List<(Str, ModelFile, Text)> = [
     ("base", :base, "base"),
     ("product", :product(product), "products/{product}"),
@@ -585,19 +662,28 @@ fn model_answer(files: ModelFiles, product: ModelProduct, band: ModelBand) -> Te
   ]
   var answer = "set merged\n", errors = "", sources = Map<ModelTag, List<ModelSource>>()
   for (layer, file, name) in from_the_base_up {
-    answer.add("revision {layer} r{Peers.files["{name}.limits"].revision}\n")
+    answer.add("revision {layer} r{revision(name)}\n")
     for index, entry in files[file].entry_list() {
       line_number = index + if file is :base { 2 } else { 1 }
-      sources.get_or_insert(entry.key, [])
-        .push(ModelSource { layer, line_number, line: entry.value })
+      source = ModelSource { layer, line_number, line: entry.value }
+      defined = (sources.get(entry.key) else []) + [source]
+      prefix = "error: {entry.key.spelling}: {source.place()}"
+      if defined[0].line.keyword != "" {
+        errors.add("{prefix} changes a limit that no layer below sets\n")
+      } else if [0, 1].any(side => model_end(defined, side).value.abs() > model_max) {
+        errors.add("{prefix} shifts a limit out of range\n")
+      } else {
+        sources[entry.key] = defined
+      }
     }
   }
 
   for model_tag, defined in sources {
     tag = model_tag.spelling
     winner = defined[defined.size - 1]
-    ModelLine { unit, low, high } = winner.line
-    answer.add("limit {tag} {unit} {low} {high} {winner.layer}\n")
+    (unit, low, high) = (winner.line.unit, model_end(defined, 0), model_end(defined, 1))
+    layers = if low.layers == high.layers { low.layers } else { "{low.layers}/{high.layers}" }
+    answer.add("limit {tag} {unit} {low.value} {high.value} {layers}\n")
     first = sources.keys().filter(other => other.meant == model_tag.meant)[0]
     if first != model_tag {
       first_place = sources[first][sources[first].size - 1].place()
@@ -606,9 +692,9 @@ fn model_answer(files: ModelFiles, product: ModelProduct, band: ModelBand) -> Te
       )
     }
 
-    if low > high {
+    if low.value > high.value {
       errors.add(
-        "error: {tag}: low {low} ({winner.place()}) is above high {high} ({winner.place()})\n"
+        "error: {tag}: low {low.value} ({low.places}) is above high {high.value} ({high.places})\n"
       )
     }
 
@@ -619,15 +705,19 @@ fn model_answer(files: ModelFiles, product: ModelProduct, band: ModelBand) -> Te
     }
   }
 
-  if sources.is_empty() { errors.add("error: the three layers define no limits\n") }
+  if sources.is_empty() and errors.is_empty() {
+    errors.add("error: the three layers define no limits\n")
+  }
+
   (if errors.is_empty() { answer } else { errors }) + "end\n"
 }
 
 fn check_answer(answer: Str, files: ModelFiles, product: ModelProduct, band: ModelBand) {
-  expect answer.replace("set cached\n", "set merged\n") == model_answer(files, product, band)
+  expect answer.replace("set cached\n", "set merged\n")
+    == model_answer(files, product, band, name => Peers.files["{name}.limits"].revision)
 }
 
-test "a console's answers match a model that has no cache" (actions: Actions) {
+test "a console's answers match a model that has no cache" (actions: Actions, has_base: Bool) {
   with_plant(() => {
     var files = Map<ModelFile, Map<ModelTag, ModelLine>>()
     for file in [
@@ -639,6 +729,12 @@ test "a console's answers match a model that has no cache" (actions: Actions) {
     ] {
       files[file] = Map()
       publish_model(file, files[file])
+    }
+
+    // Without limits to change, most sessions would only get refusals.
+    if has_base {
+      for tag in [ModelTag.oven, :vat, :fan] { files[:base][tag] = model_line(:ordered(-1)) }
+      publish_model(:base, files[:base])
     }
 
     console = start_command("")
@@ -658,4 +754,81 @@ test "a console's answers match a model that has no cache" (actions: Actions) {
 
     check_answer(ask(console, "widget hot"), files, :widget, :hot)
   })
+}
+
+// A random session seldom gives one tag three lines that all matter, so the tests below try every
+// combination of a few lines. They leave out the server.
+fn check_layers(
+  base: Map<ModelTag, ModelLine>,
+  product: Map<ModelTag, ModelLine>,
+  temperature: Map<ModelTag, ModelLine>,
+) {
+  contents =
+    helpers.files("units: C bar\n{model_text(base)}", model_text(product), model_text(temperature))
+  var cache = Cache.new()
+  revisions = PerLayer<Text> { base: "r1", product: "r1", temperature: "r1" }
+  answer = report.limits(revisions, cache.merged(contents)) catch e {
+    report.errors(match e {
+      BadLine(bad) => [report.bad_line(bad)]
+      Refusal(refusal) => refusal.conflicts.map(report.conflict)
+      EmptySet(_) => [report.empty_set]
+    }) + report.end_line
+  }
+
+  files: ModelFiles =
+    Map.of_pairs([(:base, base), (:product(:widget), product), (:temperature(:hot), temperature)])
+  expect answer == model_answer(files, :widget, :hot, _ => 1)
+}
+
+// An empty file, and one for each of these lines.
+fn one_line_files(tags: [ModelTag], pairs: [ModelPair]) -> List<Map<ModelTag, ModelLine>> {
+  var files: List<Map<ModelTag, ModelLine>> = [Map()]
+  for tag in tags {
+    for pair in pairs { files.push(Map.of_pairs([(tag, model_line(pair))])) }
+  }
+
+  files
+}
+
+test "any three lines for a tag get the model's answer" {
+  var pairs: List<ModelPair> = [:any_two(-1, 1), :any_two(0, 0), :any_two(1, 0), :in_bar(0)]
+  for number in [-1, 0, 1] {
+    pairs.extend([:only_low(:celsius, number), :only_high(:celsius, number)])
+  }
+
+  for low in ModelAmount.all {
+    for high in ModelAmount.all { pairs.push(:shift(:celsius, low, high)) }
+  }
+
+  files = one_line_files([:oven], pairs)
+  for base in files {
+    for product in files {
+      for temperature in files { check_layers(base, product, temperature) }
+    }
+  }
+}
+
+test "any three lines that differ in unit or spelling get the model's answer" {
+  var pairs: List<ModelPair> = [:ordered(1), :in_bar(1)]
+  for unit in ModelUnit.all {
+    pairs.extend([
+      :only_low(unit, 0),
+      :only_high(unit, 0),
+      :shift(unit, :zero, :zero),
+      :shift(unit, :down, :far_up),
+    ])
+  }
+
+  files = one_line_files([:oven, :oven_title], pairs)
+  for base in files {
+    for product in files {
+      for temperature in files { check_layers(base, product, temperature) }
+    }
+  }
+}
+
+test "files of several lines get the model's answer" (lines: [[(ModelTag, ModelPair); 4]; 3]) {
+  [base, product, temperature] =
+    arrays.map(lines, file => Map.of(file, ((tag, pair)) => (tag, model_line(pair))))
+  check_layers(base, product, temperature)
 }
