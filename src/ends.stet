@@ -7,7 +7,8 @@ pub type Source = PerLayer<Bool>
 
 pub data End { value: Number, source: Source }
 
-pub data Limit { unit: Text, low: End, high: End }
+// `top` is the layer of the tag's most specific line, which may have moved neither end.
+pub data Limit { unit: Text, low: End, high: End, top: Layer }
 
 // Why a line can't be applied.
 pub type Obstacle = no_limit_below | out_of_range
@@ -80,6 +81,8 @@ spec fn is_end_of(entries: TagEntries, side: Side, end: End) -> Bool {
 pub spec fn come_to(entries: TagEntries, merged: Limit?) -> Bool {
   limit = merged else return most_specific(entries) is none
   most_specific(entries)?.unit == limit.unit
+    and (every layer: Layer { Int(layer) <= Int(limit.top) or entries.of(layer) is none })
+    and entries.of(limit.top) is not none
     and is_end_of(entries, :low, limit.low)
     and is_end_of(entries, :high, limit.high)
 }
@@ -159,5 +162,5 @@ pub fn apply(layer: Layer, entry: Entry, below: read Limit?) -> Limit fails Obst
       (shifted_by(layer, needed(below).low, low), shifted_by(layer, needed(below).high, high))
   }
 
-  Limit { unit: entry.unit, low, high }
+  Limit { unit: entry.unit, low, high, top: layer }
 }

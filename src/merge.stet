@@ -169,7 +169,9 @@ fn override(edit limits: LimitsByTag, layers: PerLayer<EntriesByTag>, layer: Lay
 
   var obstacles = Map<Text, Obstacle>()
   for tag, entry in layers.of(layer) {
-    limit = ends.apply(layer, entry, limits.get(tag)) catch obstacle {
+    // Most lines replace the whole limit, so they're spared a lookup.
+    below = if entry.setting is :pair(_, _) { none } else { limits.get(tag) }
+    limit = ends.apply(layer, entry, below) catch obstacle {
       obstacles[tag] = obstacle
       continue
     }
@@ -214,19 +216,9 @@ fn find_respellings(limits: LimitsByTag) -> Map<Text, Text> {
   respellings
 }
 
-fn applied_entry(entries: EntriesByTag, obstacles: Obstacles, tag: Text) -> read Entry? {
-  if obstacles.has(tag) { none } else { entries.get(tag) }
-}
-
-// The most specific line that was applied, for a tag that has a limit.
-fn winner_for(
-  layers: PerLayer<EntriesByTag>,
-  obstacles: PerLayer<Obstacles>,
-  tag: Text,
-) -> read Entry {
-  applied_entry(layers.temperature, obstacles.temperature, tag)
-    else applied_entry(layers.product, obstacles.product, tag)
-    else layers.base[tag]
+// A tag's most specific line.
+fn winner_for(layers: PerLayer<EntriesByTag>, tag: Text, limit: Limit) -> read Entry {
+  layers.of(limit.top)[tag]
 }
 
 fn trace_end(layers: PerLayer<EntriesByTag>, tag: Text, end: End) -> TracedEnd {
@@ -273,8 +265,8 @@ fn find_conflicts(
       == every done: Text { _rest.has(done) or not is_in_conflict(layers, done) }
 
     if respellings.get(tag) is some(first_tag) {
-      first = winner_for(layers, obstacles, first_tag)
-      conflicts.push(:different_case(tag, winner_for(layers, obstacles, tag), first_tag, first))
+      first = winner_for(layers, first_tag, limits[first_tag])
+      conflicts.push(:different_case(tag, winner_for(layers, tag, limit), first_tag, first))
     }
 
     if limit.low.value > limit.high.value {
@@ -282,14 +274,12 @@ fn find_conflicts(
       conflicts.push(:low_above_high(tag, low, trace_end(layers, tag, limit.high)))
     }
 
-    if applied_entry(layers.base, obstacles.base, tag) is some(overridden)
-        and overridden.unit != limit.unit {
-      conflicts.push(:different_units(tag, overridden, winner_for(layers, obstacles, tag)))
-    }
-
-    if applied_entry(layers.product, obstacles.product, tag) is some(overridden)
-        and overridden.unit != limit.unit {
-      conflicts.push(:different_units(tag, overridden, winner_for(layers, obstacles, tag)))
+    for layer in [Layer.base, :product] {
+      if layer == limit.top { break }
+      overridden = layers.of(layer).get(tag) else continue
+      if overridden.unit != limit.unit and not obstacles.of(layer).has(tag) {
+        conflicts.push(:different_units(tag, overridden, winner_for(layers, tag, limit)))
+      }
     }
   }
 

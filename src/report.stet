@@ -47,7 +47,7 @@ fn source_text(source: Source) -> Text {
 fn limit_text(tag: Str, limit: Limit) -> Text {
   claim is_one_line(result)
 
-  Limit { unit, low, high } = limit
+  Limit { unit, low, high, .. } = limit
   var sources = source_text(low.source)
   if high.source != low.source { sources.add("/{source_text(high.source)}") }
   line("limit {tag} {unit} {number(low.value)} {number(high.value)} {sources}")
@@ -102,8 +102,14 @@ pub fn errors(messages: [Text]) -> Text {
 fn place(layer: Layer, line_number: Int) -> Text { "{layer} line {line_number}" }
 
 fn traced_end(end: TracedEnd) -> Text {
-  places = Layer.all.filter_map(layer => place(layer, try end.line_numbers.of(layer)))
-  "{number(end.value)} ({places.join(" + ")})"
+  var places = ""
+  for layer in Layer.all {
+    line_number = end.line_numbers.of(layer) else continue
+    if not places.is_empty() { places.add(" + ") }
+    places.add(place(layer, line_number))
+  }
+
+  "{number(end.value)} ({places})"
 }
 
 pub fn conflict(found: Conflict) -> Text {

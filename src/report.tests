@@ -19,8 +19,13 @@ test number {
 }
 
 test "a printed limit reads back as the same limit" (low: Number, high: Number, layer: Layer) {
-  printed =
-    limit_text("oven", Limit { unit: "C", low: end_from(layer, low), high: end_from(layer, high) })
+  printed = limit_text("oven", Limit {
+    unit: "C",
+    low: end_from(layer, low),
+    high: end_from(layer, high),
+    top: layer,
+  })
+
   words = printed.words().list()
   expect words.size == 6 and words[0] == "limit" and words[5] == layer.name
   expect limit_line.parse(words[1..5], Set.of(["C"]))
@@ -30,7 +35,7 @@ test "a printed limit reads back as the same limit" (low: Number, high: Number, 
 test "a limit gives both sources if its ends have different ones" {
   low = end_from(:product, 160)
   high = end_from(:temperature, 190)
-  expect limit_text("oven", Limit { unit: "C", low, high })
+  expect limit_text("oven", Limit { unit: "C", low, high, top: :temperature })
     == "limit oven C 160 190 product/temperature\n"
 }
 
