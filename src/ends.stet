@@ -154,6 +154,17 @@ fn needed(below: read Limit?) -> read Limit fails Obstacle {
 
 // The limit that a layer's line makes of the one that the layers below give.
 pub fn apply(layer: Layer, entry: Entry, below: read Limit?) -> Limit fails Obstacle {
+  claim every entries: TagEntries {
+    if entries.of(layer) == entry
+        and (is_limit_line(entry) or come_to(applied_below(entries, layer), below)) {
+      if obstacle_at(entries, layer) is some(obstacle) {
+        fails obstacle
+      } else {
+        succeeds and come_to(applied_through(entries, layer), result)
+      }
+    }
+  }
+
   (low, high) = match entry.setting {
     :pair(low, high) => (set_by(layer, low), set_by(layer, high))
     :low(value) => (set_by(layer, value), needed(below).high)

@@ -84,13 +84,17 @@ spec fn is_out_of_order(entries: TagEntries) -> Bool {
     and low > high
 }
 
-spec fn is_in_conflict(layers: PerLayer<EntriesByTag>, tag: Text) -> Bool {
-  entries = applied(layers, tag)
+spec fn lines_clash(entries: TagEntries) -> Bool {
   most_specific(entries) is some(winner)
-    and (not is_first_spelling(layers, tag)
-      or is_out_of_order(entries)
+    and (is_out_of_order(entries)
       or has_other_unit(entries.base, winner.unit)
       or has_other_unit(entries.product, winner.unit))
+}
+
+spec fn is_in_conflict(layers: PerLayer<EntriesByTag>, tag: Text) -> Bool {
+  entries = applied(layers, tag)
+  lines_clash(entries)
+    or (most_specific(entries) is not none and not is_first_spelling(layers, tag))
 }
 
 // Whether `end` has that end's value, and names every line behind it and no other.
@@ -167,8 +171,32 @@ fn override(edit limits: LimitsByTag, layers: PerLayer<EntriesByTag>, layer: Lay
     }
   }
 
+  entries = layers.of(layer)
   var obstacles = Map<Text, Obstacle>()
-  for tag, entry in layers.of(layer) {
+  for tag, entry in entries {
+    invariant every other: Text {
+      if _rest.has(other) { limits.get(other) == (old limits).get(other) }
+    }
+
+    invariant every done: Text {
+      _rest.has(done)
+        or ends.come_to(ends.applied_through(entries_of(layers, done), layer), limits.get(done))
+    }
+
+    invariant every done: Text {
+      obstacles.get(done) == if _rest.has(done) { none } else { obstacle_at(layers, layer, done) }
+    }
+
+    invariant every done: Text, other: Text {
+      if not (old limits).has(done)
+          and not (old limits).has(other)
+          and limits.position(done) is some(x)
+          and limits.position(other) is some(y)
+          and x < y {
+        entries.position(done) is some(a) and entries.position(other) is some(b) and a < b
+      }
+    }
+
     // Most lines replace the whole limit, so they're spared a lookup.
     below = if entry.setting is :pair(_, _) { none } else { limits.get(tag) }
     limit = ends.apply(layer, entry, below) catch obstacle {
@@ -230,6 +258,79 @@ fn trace_end(layers: PerLayer<EntriesByTag>, tag: Text, end: End) -> TracedEnd {
   TracedEnd { value: end.value, line_numbers }
 }
 
+fn find_unapplied(
+  layers: PerLayer<EntriesByTag>,
+  obstacles: PerLayer<Obstacles>,
+) -> List<Conflict> {
+  proved require every layer: Layer, tag: Text {
+    obstacles.of(layer).get(tag) == obstacle_at(layers, layer, tag)
+  }
+
+  claim every conflict in result {
+    conflict is :not_applied(_, _, _) and has_conflict(layers, conflict)
+  }
+
+  claim every conflict: Conflict {
+    if conflict is :not_applied(_, _, _) and has_conflict(layers, conflict) { result.has(conflict) }
+  }
+
+  claim result.is_empty() == every tag: Text { is_all_applied(layers, tag) }
+
+  var conflicts = List<Conflict>()
+  for layer in Layer.all {
+    conflicts.append(
+      obstacles.of(layer)
+        .map((tag, obstacle) => Conflict.not_applied(tag, layers.of(layer)[tag], obstacle))
+    )
+  }
+
+  prove every layer: Layer {
+    every tag, obstacle in obstacles.of(layer) {
+      layers.of(layer).get(tag) is some(entry) and conflicts.has(:not_applied(tag, entry, obstacle))
+    }
+  }
+
+  conflicts
+}
+
+// Adds the conflicts among one tag's own lines.
+fn add_pair_conflicts(
+  edit conflicts: List<Conflict>,
+  layers: PerLayer<EntriesByTag>,
+  obstacles: PerLayer<Obstacles>,
+  tag: Text,
+  limit: Limit,
+) {
+  proved require every layer: Layer {
+    obstacles.of(layer).get(tag) == obstacle_at(layers, layer, tag)
+  }
+
+  proved require ends.come_to(applied(layers, tag), limit)
+  claim every conflict: Conflict {
+    conflicts.has(conflict)
+      == ((old conflicts).has(conflict)
+        or (conflict is :low_above_high(_, _, _) | :different_units(_, _, _)
+          and tag_of(conflict) == tag
+          and has_conflict(layers, conflict)))
+  }
+
+  claim conflicts.is_empty()
+    == ((old conflicts).is_empty() and not lines_clash(applied(layers, tag)))
+
+  if limit.low.value > limit.high.value {
+    low = trace_end(layers, tag, limit.low)
+    conflicts.push(:low_above_high(tag, low, trace_end(layers, tag, limit.high)))
+  }
+
+  for layer in [Layer.base, :product] {
+    if layer == limit.top { break }
+    overridden = layers.of(layer).get(tag) else continue
+    if overridden.unit != limit.unit and not obstacles.of(layer).has(tag) {
+      conflicts.push(:different_units(tag, overridden, winner_for(layers, tag, limit)))
+    }
+  }
+}
+
 fn find_conflicts(
   layers: PerLayer<EntriesByTag>,
   obstacles: PerLayer<Obstacles>,
@@ -247,40 +348,29 @@ fn find_conflicts(
     not is_in_conflict(layers, tag) and is_all_applied(layers, tag)
   }
 
-  var conflicts = List<Conflict>()
-  for layer in Layer.all {
-    for tag, obstacle in obstacles.of(layer) {
-      conflicts.push(:not_applied(tag, layers.of(layer)[tag], obstacle))
-    }
-  }
-
+  var conflicts = find_unapplied(layers, obstacles)
   respellings = find_respellings(limits)
   for tag, limit in limits {
     invariant every conflict in conflicts { has_conflict(layers, conflict) }
     invariant every conflict: Conflict {
-      not has_conflict(layers, conflict) or _rest.has(tag_of(conflict)) or conflicts.has(conflict)
+      not has_conflict(layers, conflict)
+        or (conflict is not :not_applied(_, _, _) and _rest.has(tag_of(conflict)))
+        or conflicts.has(conflict)
     }
 
-    invariant conflicts.is_empty()
-      == every done: Text { _rest.has(done) or not is_in_conflict(layers, done) }
+    invariant conflicts.is_empty() == every done: Text {
+      is_all_applied(layers, done) and (_rest.has(done) or not is_in_conflict(layers, done))
+    }
+
+    spec entries = applied(layers, tag)
+    prove ends.come_to(entries, limit)
 
     if respellings.get(tag) is some(first_tag) {
       first = winner_for(layers, first_tag, limits[first_tag])
       conflicts.push(:different_case(tag, winner_for(layers, tag, limit), first_tag, first))
     }
 
-    if limit.low.value > limit.high.value {
-      low = trace_end(layers, tag, limit.low)
-      conflicts.push(:low_above_high(tag, low, trace_end(layers, tag, limit.high)))
-    }
-
-    for layer in [Layer.base, :product] {
-      if layer == limit.top { break }
-      overridden = layers.of(layer).get(tag) else continue
-      if overridden.unit != limit.unit and not obstacles.of(layer).has(tag) {
-        conflicts.push(:different_units(tag, overridden, winner_for(layers, tag, limit)))
-      }
-    }
+    add_pair_conflicts(edit conflicts, layers, obstacles, tag, limit)
   }
 
   conflicts
