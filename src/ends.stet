@@ -21,16 +21,12 @@ pub type Side = low | high
 // One tag's line in each layer.
 pub type TagEntries = PerLayer<Entry?>
 
-pub spec fn end_of(limit: Limit, side: Side) -> End {
-  if side == :low { limit.low } else { limit.high }
-}
-
 pub spec fn most_specific(entries: TagEntries) -> Entry? {
   entries.temperature else entries.product else entries.base
 }
 
 // The value that a line sets an end to.
-pub spec fn value_set(entry: Entry?, side: Side) -> Number? {
+spec fn value_set(entry: Entry?, side: Side) -> Number? {
   match (try entry).setting {
     :pair(low, high) => if side == :low { low } else { high }
     :low(value) => if side == :low { value } else { none }
@@ -40,7 +36,7 @@ pub spec fn value_set(entry: Entry?, side: Side) -> Number? {
 }
 
 // What a line adds to an end, in billionths.
-pub spec fn amount(entry: Entry?, side: Side) -> Int {
+spec fn amount(entry: Entry?, side: Side) -> Int {
   some(Entry { setting: :shift(low, high), .. }) = entry else return 0
   if side == :low { low.units } else { high.units }
 }
@@ -164,6 +160,10 @@ pub fn apply(layer: Layer, entry: Entry, below: read Limit?) -> Limit fails Obst
       }
     }
   }
+
+  // An end that the line leaves alone keeps its value and its source.
+  claim if succeeds and entry.setting is :high(_) | :shift(0, _) { below?.low == result.low }
+  claim if succeeds and entry.setting is :low(_) | :shift(_, 0) { below?.high == result.high }
 
   (low, high) = match entry.setting {
     :pair(low, high) => (set_by(layer, low), set_by(layer, high))

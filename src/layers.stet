@@ -179,11 +179,14 @@ fn read_declaration(lines: [[u8]]) -> Declaration fails BadLine {
     0 < result.line_number <= lines.size and not lines[result.line_number - 1].has('#')
   }
 
-  // No limit is read as units: no four words in a row would be one, whatever units were declared.
+  // No limit is read as units: no words in a row would make a line of any kind, whatever units were
+  // declared.
   claim if succeeds {
     words = lines[result.line_number - 1].word_list()
-    every at in 4..=words.size {
-      every units: Set<Text> { not limit_line.is_valid(words[at - 4..at], units) }
+    every end in 0..=words.size {
+      every start in 0..end {
+        every units: Set<Text> { not limit_line.is_valid(words[start..end], units) }
+      }
     }
   }
 

@@ -5,8 +5,8 @@ import ./limit_line { Number }
 
 pub type LimitsByTag = Map<Text, Limit>
 
-// Limits that are fit to serve. The tags are in the order that the layers first name them, from the
-// base up.
+// Limits that are fit to serve. The tags are in the order of their first limit lines, from the base
+// up.
 pub type MergedSet { pub readonly limits: LimitsByTag }
   claim not @limits.is_empty()
   claim every _, limit in @limits { limit.low.value <= limit.high.value }
@@ -139,6 +139,7 @@ spec fn leads(limits: LimitsByTag, tag: Text) -> Bool {
   }
 }
 
+// Applies a layer's lines to the limits of the layers below, and returns those that it couldn't.
 fn override(edit limits: LimitsByTag, layers: PerLayer<EntriesByTag>, layer: Layer) -> Obstacles {
   proved require every tag: Text {
     ends.come_to(ends.applied_below(entries_of(layers, tag), layer), limits.get(tag))
@@ -377,7 +378,7 @@ fn find_conflicts(
 }
 
 pub fn merge(layers: PerLayer<EntriesByTag>) -> MergedSet fails Refusal | EmptySet {
-  // Every line counts: none is left out here for being one that can't be applied.
+  // Each limit is what all of its tag's lines come to, with none left out.
   claim if succeeds {
     every tag: Text {
       ends.come_to(entries_of(layers, tag), result.limits.get(tag))
@@ -402,6 +403,35 @@ pub fn merge(layers: PerLayer<EntriesByTag>) -> MergedSet fails Refusal | EmptyS
   claim if succeeds {
     every tag, plant_wide in layers.base {
       result.limits.get(tag) is some(served) and served.unit == plant_wide.unit
+    }
+  }
+
+  // Only a limit line adds a tag.
+  claim if succeeds {
+    every tag: Text {
+      result.limits.has(tag) == any layer: Layer { ends.is_limit_line(layers.of(layer).get(tag)) }
+    }
+  }
+
+  // No other line is silently dropped for want of a limit to change.
+  claim if succeeds {
+    every layer: Layer {
+      every tag, entry in layers.of(layer) {
+        entry.setting is :pair(_, _) or any lower: Layer {
+          Int(lower) < Int(layer) and ends.is_limit_line(layers.of(lower).get(tag))
+        }
+      }
+    }
+  }
+
+  // A band that only changes one end never moves the product's other one.
+  claim if succeeds {
+    every tag, band in layers.temperature {
+      if layers.product.get(tag) is some(Entry { setting: :pair(low, high), .. }) {
+        result.limits.get(tag) is some(served)
+          and (band.setting is not :high(_) | :shift(0, _) or served.low.value == low)
+          and (band.setting is not :low(_) | :shift(_, 0) or served.high.value == high)
+      }
     }
   }
 
