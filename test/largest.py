@@ -8,19 +8,30 @@ import threading
 MAX_FILE_BYTES = 16 << 20
 
 
-def full_file(head, tags, high):
-    text = head + "".join(f"t{tag:06} C 1 {high}\n" for tag in tags)
+def padded(text):
     return text.ljust(MAX_FILE_BYTES - 1, "#").encode() + b"\n"
+
+
+def full_file(head, tags, high):
+    return padded(head + "".join(f"t{tag:06} C 1 {high}\n" for tag in tags))
+
+
+def full_of_changes(line):
+    return padded("".join(line.format(tag) for tag in range(CHANGES)))
 
 
 # Each layer overrides half of the tags of the one below it.
 TAGS = 1_000_000
+CHANGES = 750_000
 FILES = {
     "/base.limits": full_file("units: C\n", range(TAGS), 900),
     "/products/big.limits": full_file("", range(TAGS // 2), 800),
     "/temperature/hot.limits": full_file("", range(TAGS // 4), 700),
     "/products/plain.limits": full_file("", [], 0),
     "/products/capitals.limits": full_file("", range(TAGS), 800).upper(),
+    "/products/shifted.limits": full_of_changes("shift: t{:06} C 2 -5\n"),
+    "/temperature/capped.limits": full_of_changes("high: t{:06} C 700.5\n"),
+    "/products/misspelled.limits": full_of_changes("low: u{:06} C 2.125\n"),
     "/products/too-big.limits": b"#" * (MAX_FILE_BYTES + 1),
 }
 
@@ -46,22 +57,23 @@ threading.Thread(target=server.serve_forever, daemon=True).start()
 
 run = subprocess.run(
     [os.environ["PROGRAM"]],
-    input="big hot\ntoo-big hot\nbig hot\nplain hot\nbig hot\ncapitals hot\n",
+    input="big hot\ntoo-big hot\nbig hot\nplain hot\nbig hot\ncapitals hot\n"
+    "shifted capped\nmisspelled capped\n",
     env={**os.environ, "LIMITS_URL": os.environ["URL"]},
     capture_output=True,
     text=True,
     timeout=120,
     check=True,
 )
-first, too_big, again, plain, dropped, capitals, rest = run.stdout.split("end\n")
+first, too_big, again, plain, dropped, capitals, shifted, misspelled, rest = run.stdout.split("end\n")
 
 
 def winner(tag):
     return "700 temperature" if tag < TAGS // 4 else "800 product" if tag < TAGS // 2 else "900 base"
 
 
-expected = "".join(f'revision {layer} "1"\n' for layer in ["base", "product", "temperature"])
-expected += "".join(f"limit t{tag:06} C 1 {winner(tag)}\n" for tag in range(TAGS))
+revisions = "".join(f'revision {layer} "1"\n' for layer in ["base", "product", "temperature"])
+expected = revisions + "".join(f"limit t{tag:06} C 1 {winner(tag)}\n" for tag in range(TAGS))
 assert first == "set merged\n" + expected, first[:500]
 assert too_big == "error: can't fetch the product layer: the file is larger than 16 MiB\n"
 assert again == "set cached\n" + expected, again[:500]
@@ -80,4 +92,13 @@ assert capitals == "".join(
     f" from t{tag:06} ({winning_place(tag)})\n"
     for tag in range(TAGS)
 ), capitals[:500]
+
+assert shifted == "set merged\n" + revisions + "".join(
+    f"limit t{tag:06} C {'3 700.5 base+product/temperature' if tag < CHANGES else '1 900 base'}\n"
+    for tag in range(TAGS)
+), shifted[:500]
+assert misspelled == "".join(
+    f"error: u{tag:06}: product line {tag + 1} changes a limit that no layer below sets\n"
+    for tag in range(CHANGES)
+), misspelled[:500]
 assert rest == "" and run.stderr == "", run.stderr
