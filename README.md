@@ -1,6 +1,6 @@
 # Layered Limit Fetcher
 
-`limits` fetches a machine's base, product and temperature limit files over HTTP, and merges them so that the most specific layer wins. It prints each limit with its layer, or an error that names the conflicting entries.
+`limits` fetches a machine's base, product and temperature limit files over HTTP, and merges them so that the most specific layer wins. It prints each limit with the layers that it came from, or an error that names the conflicting entries.
 
 ## Running it
 `stet build -o tmp/limits` builds it, along with a TLS helper that has to stay in the same folder. Any static file server will do for the layers. To try the files in example/, leave `python3 -m http.server 8000 --bind 127.0.0.1 --directory example` running:
@@ -40,15 +40,33 @@ A limit line is `TAG UNIT LOW HIGH`. Every line needs its line ending, even the 
     units: C bar rpm
     oven.temp C 150 220
 
-An override may add a tag. One that differs from another only in letter case, such as `Oven.temp`, is refused. Any other misspelling can't be told from a new tag, so it's served as one, and the real tag keeps its limit from the layer below.
+A limit line in an override may add a tag. One that differs from another only in letter case, such as `Oven.temp`, is refused. Any other misspelling can't be told from a new tag, so it's served as one, and the real tag keeps its limit from the layer below.
+
+**To change part of a limit,** a product or a band has three more kinds of line:
+
+    low: TAG UNIT VALUE
+    high: TAG UNIT VALUE
+    shift: TAG UNIT LOW HIGH
+
+`low:` and `high:` set that end, and leave the other alone. `shift:` adds its two signed amounts to the pair that the layers below give, and an amount of zero leaves that end alone. Layers apply from the base up, so two shifts add up, and a line that sets an end discards the shifts of that end below it. Only the final pair has to be in order. A tag has at most one line in a file, and no line can change its unit.
+
+So a band with `shift: oven.temp C 0 -5` lowers each product's own high by 5. For a product that has `oven.temp C 160 170`, it prints:
+
+    limit oven.temp C 160 165 product/product+temperature
+
+An end's source is the layer that set it, and then `+LAYER` for each layer that shifted it. If the two ends' sources differ, the last field is the low's, a `/`, and the high's.
+
+These lines never add a tag, so **a tag that a band changes has to be in the base, or in every product.** A line with no limit line below it for the very same tag is a conflict, even if a more specific layer overrides it. So is a shift that takes an end beyond about 9.2 billion either way:
+
+    error: ovn.temp: temperature line 1 changes a limit that no layer below sets
 
 The server has to send each file with an `ETag` or a `Last-Modified`, which is its revision. Publish a file by renaming it into place, since one that's only partly saved looks whole if it's empty or stops at a line's end. NOTES.md has the finer rules.
 
 ## What's proved, and what's tested
 Proved, from the server's responses to what's printed:
 - **Fetching.** A request's files are its last reading, and the reading before it found the same revisions and contents. Each file is the body of a 200 response whose end was marked, to a call for that layer's path, and has that response's revision. No response that the client returned in that request had an `Age` other than 0. Fetching fails only if a file can't be fetched, or if four readings have no two in a row that agree.
-- **Reading.** Each layer's limits are just what the lines of its own file say, and only blank lines and comments are skipped. A limit line is accepted exactly when it's a plain name, a declared unit and two decimal numbers that fit. No limit is read as units, since a unit can't be a number. Files are refused exactly when the units aren't properly declared, a line is bad or has no ending, or a tag is set twice, and the refusal gives the first such line.
-- **Merging.** A merged set has exactly the tags that its layers define, each with the limit and the layer of the most specific one. It's never empty, and never has a low above its high, or two tags that differ only in letter case. A merge is refused exactly when it would break one of those rules, or when the layers give a tag different units. A refusal for conflicts has every one of them and no other, each with the limits that clash and their layers.
+- **Reading.** Each layer's limits are just what the lines of its own file say, and only blank lines and comments are skipped. A limit line is accepted exactly when it's a plain name, a declared unit and two decimal numbers that fit. The same goes for the fields after `shift:`, and with one number, for those after `low:` or `high:`. No line of any of those kinds is read as units, since a unit can't be a number. Files are refused exactly when the units aren't properly declared, a line is bad or has no ending, or a tag has two lines in one file, and the refusal gives the first such line.
+- **Merging.** A merged set has exactly the tags that have a limit line. Each end is exactly the value from the most specific layer that sets that end, plus the shifts above that layer, and its source is just those layers. A `low:`, `high:` or `shift:` line never moves an end that it leaves alone. A set is never empty, and never has a low above its high, or two tags that differ only in letter case. A merge is refused exactly when it would break one of those rules, when the layers give a tag different units, or when a line has no limit below it or shifts one out of range. A refusal for conflicts has every one of them and no other, each with the lines that clash. For a low above its high, those are all the lines behind each end. A line that can't be applied is part of no other conflict.
 - **The cache.** Cached or not, an answer's set is what merging the three files of that same request gives, unless two different files have the same SHA-256 hash.
 - **Printing.** An answer has one line for each revision and each limit of its set, and no other limit. Apart from its help, standard output gets only an answer that was made in the same request, or lines that begin with `error: ` and then `end`. A request that fails prints no limits, and a refusal has a line for each conflict.
 - **Exit codes.** Unless its output is lost, a single request's code is 0 exactly when it printed an answer, 1 when it was refused, and 3 when the files couldn't be had.
@@ -57,10 +75,10 @@ The proofs start at the responses that Stet's HTTP client returns. Below that, s
 
 Only tested:
 - How the three paths are spelled below `LIMITS_URL`, the retries, the 5 s that a file gets, that a stored copy isn't retried, and that a body which breaks off is noticed. The tests also change a layer, or fail a call, partway through a request.
-- The words within a printed line: the order of a limit's fields, that its numbers read back exactly, and an error's reason, layers and line numbers. Whole sessions are compared, to the letter, with a model that has no cache.
+- The words within a printed line: the order of a limit's fields, that its numbers read back exactly, how its ends' sources are spelled out, and an error's reason, layers and line numbers. Whole sessions are compared, to the letter, with a model that has no cache. So is every stack of three lines for a tag, from a few dozen of all kinds.
 - The order of the limits and of the conflicts, that no conflict is listed twice, and which of two spellings in one file counts as the first.
 - Reading the command line, that every line of input is answered, that the process exits with its request's code, and exit codes 2 and 4.
 - That the cache does get reused, its two limits, and which set it drops.
-- Three files of the largest size, with a million tags, which take about a second and 450 MB. In runs by hand, 4.3 million different tags took 1.5 GB, and a refusal with 3.7 million conflicts of spelling took 2.4 GB.
+- Three files of the largest size, with a million tags, which take about a second and 450 MB, and files of that size that are full of the other three kinds of line. In runs by hand, 4.3 million different tags took 1.5 GB, a refusal with 3.7 million conflicts of spelling took 2.4 GB, and one with 3.6 million lines that can't be applied took 1.7 GB.
 
 A change that's made after a file's last check is only seen by the next request. If the server is slow, that check can be 40 s before the answer. A response with any `Age` other than 0 is refused as a proxy's stored copy. But a proxy that ignores `Cache-Control: no-cache` and sends no `Age` can still hide a change, for as long as it keeps its copy.
