@@ -1,5 +1,4 @@
 // These tests run the real main against a fake limits server, on a simulated machine.
-import arrays
 import ./cache { Cache }
 import ./helpers
 import ./layers { BadLine, PerLayer }
@@ -828,7 +827,6 @@ test "any three lines that differ in unit or spelling get the model's answer" {
 }
 
 test "files of several lines get the model's answer" (lines: [[(ModelTag, ModelPair); 4]; 3]) {
-  [base, product, temperature] =
-    arrays.map(lines, file => Map.of(file, ((tag, pair)) => (tag, model_line(pair))))
-  check_layers(base, product, temperature)
+  files = lines.map(file => Map.of(file, ((tag, pair)) => (tag, model_line(pair))))
+  check_layers(files[0], files[1], files[2])
 }
