@@ -1,18 +1,20 @@
 # Notes
 
 ## Open questions about the spec
-None.
+- **What should a station get if a pair is too narrow for its places?** With `--places 1`, 1.21 to 1.29 would round to a low of 1.3 and a high of 1.2, and so would a pair whose ends are both 1.25. The ticket doesn't say. Serving that breaks rule 3, widening it breaks rule 11, and leaving it out breaks rule 1. So the whole request is refused, and that station gets no limits until the files change, though stations with more places still do.
 
 ## Rules that must always hold
-1. Each end of a limit is exactly the value from the most specific layer that sets that end, plus the shifts above that layer, and I'm told just those layers. Temperature is over product, and product over base. No limit is lost or made up.
+1. Each end of a limit is exactly the value from the most specific layer that sets that end, plus the shifts above that layer, and I'm told just those layers. Only `--places` rounds it, once, after all of its shifts. Temperature is over product, and product over base. No limit is lost or made up.
 2. I never get stale limits. A set, cached or not, is served only after all three layers' revisions were checked in that same request, and a cached one only if all three content hashes still match.
-3. I never get a pair whose low is above its high, whichever layers the ends came from. The refusal names every line behind each end.
+3. I never get a pair whose low is above its high, whichever layers the ends came from, rounded or not. The refusal names every line behind each end.
 4. A limit line is a tag, a declared unit and two decimal numbers. A `shift:` line has the same after its keyword, and a `low:` or `high:` line has one number. Anything else is refused, and never skipped or guessed at.
 5. If a layer is missing, cut short or changing, I get an error, and not limits from the other layers or from earlier. The one cut that can't be seen is one that leaves only whole lines.
 6. I never get limits from a response that says it's a stored copy.
 7. I never get a set that's empty, or that has two tags which differ only in letter case.
 8. No limit is ever read as units.
 9. A `low:`, `high:` or `shift:` line never adds a tag, never moves an end that it leaves alone, and is never silently dropped for want of a limit to change.
+10. With `--places N`, no limit that I get has more than N decimal places, cached or not.
+11. Rounding never lowers a low or raises a high, and never moves an end further than it has to.
 
 ## Other rules
 - A tag, a product or a band is ASCII letters, digits, `.`, `_` and `-`, and begins with a letter or a digit. A unit is any word that has no `#` and doesn't have the form of a number, however large or long. So `1/min` and `m3` are units, and `1` isn't. Letter case matters in all of them, so `mV` and `MV` are two units.
@@ -27,7 +29,9 @@ None.
 - Two tags that differ only in letter case are a conflict, in one file or two. Each later spelling gets one line, against the spelling that appears first from the base up, with the lines that win for each.
 - A product or a band with no overrides still needs a file, which may be empty. A missing one is an error, so that a misspelled product doesn't get the base limits.
 - A set with no limits is refused, for its lines that can't be applied if it has any. One limit in any layer is enough.
-- Low may equal high. Only the final pair has to be in order.
+- Low may equal high, also after rounding. Only the final pair has to be in order.
+- A pair is too narrow if no number of N places is at or between its ends. That includes one with an end that would round to beyond the range of numbers. Such pairs are only named if nothing else refuses the files, and then all of them are, in the order of their tags, with their numbers unrounded.
+- `--places` may be given only once.
 - A `units:` line is refused for its `#`, or if it has none, for its first number.
 - A refusal names the first bad line, or if there's none, every conflict. The lines that can't be applied come first, by layer from the base up and then by line. The rest come in the order of their tags, and a tag's spelling comes before its other conflicts.
 - Limits are printed in the order that their tags first appear, from the base up. Control characters from the server are replaced.
