@@ -2,6 +2,7 @@
 import ./ends { End, Limit, Obstacle, Side, TagEntries, most_specific }
 import ./layers { EntriesByTag, Entry, Layer, PerLayer }
 import ./limit_line { Number }
+import ./rounding { Places }
 
 pub type LimitsByTag = Map<Text, Limit>
 
@@ -22,6 +23,7 @@ pub type Conflict =
   | different_case(tag: Text, winner: Entry, first_tag: Text, first: Entry)
   | low_above_high(tag: Text, low: TracedEnd, high: TracedEnd)
   | different_units(tag: Text, overridden: Entry, winner: Entry)
+  | too_narrow(tag: Text, low: TracedEnd, high: TracedEnd, Places)
 
 pub data Refusal { conflicts: List<Conflict> }
 
@@ -122,12 +124,13 @@ spec fn has_conflict(layers: PerLayer<EntriesByTag>, conflict: Conflict) -> Bool
     :different_units(_, overridden, winner) => most_specific(entries) == winner
       and (entries.base == overridden or entries.product == overridden)
       and overridden.unit != winner.unit
+    :too_narrow(_, _, _, _) => false  // Only rounding finds these.
   }
 }
 
 spec fn tag_of(conflict: Conflict) -> Text {
   match conflict {
-    :not_applied(tag, _, _) => tag
+    :not_applied(tag, _, _) | :too_narrow(tag, _, _, _) => tag
     :different_case(tag, _, _, _) | :low_above_high(tag, _, _) | :different_units(tag, _, _) => tag
   }
 }
@@ -445,4 +448,29 @@ pub fn merge(layers: PerLayer<EntriesByTag>) -> MergedSet fails Refusal | EmptyS
   if not conflicts.is_empty() { fail Refusal { conflicts } }
   if limits.is_empty() { fail EmptySet {} }
   MergedSet { limits }
+}
+
+fn round_limits(take set: MergedSet, layers: PerLayer<EntriesByTag>, places: Places) -> MergedSet
+    fails Refusal {
+  var limits = take set.limits, conflicts = List<Conflict>()
+  for tag, edit limit in limits {
+    if rounding.inward(limit.low.value, limit.high.value, places) is some((low, high)) {
+      limit.low.value = low
+      limit.high.value = high
+    } else {
+      low = trace_end(layers, tag, limit.low)
+      conflicts.push(:too_narrow(tag, low, trace_end(layers, tag, limit.high), places))
+    }
+  }
+
+  if not conflicts.is_empty() { fail Refusal { conflicts } }
+  MergedSet { limits }
+}
+
+// The set for a station that holds this many decimal places, or with none, all of them. Rounding
+// comes last, so it has no part in a shift or in the merge's own refusals.
+pub fn merge_to_places(layers: PerLayer<EntriesByTag>, places: Places?) -> MergedSet
+    fails Refusal | EmptySet {
+  set = merge(layers)
+  round_limits(set, layers, places else return set)
 }

@@ -57,3 +57,21 @@ test "one limit in any layer is enough" {
   (base, product, temperature) = each(("a C 1 2", "", ""), ("", "a C 1 2", ""), ("", "", "a C 1 2"))
   expect merged(base, product, temperature).keys() == ["a"]
 }
+
+fn to_one_place(base: Str, product: Str) -> LimitsByTag {
+  merge_to_places(layers.parse(files("units: C\n{base}\n", "{product}\n")), 1).limits
+}
+
+test "rounding changes only a set's numbers" {
+  expect to_one_place("b C 1.21 2\na C 1 2", "high: b C 1.99").entry_list()
+    == merged("b C 1.3 2\na C 1 2", "high: b C 1.9").entry_list()
+}
+
+test "every pair that's too narrow to round is named, as it was before rounding" {
+  expect to_one_place("b C 1.21 2\nc C 1 2\na C 0.05 0.05", "high: b C 1.29") fails Refusal {
+    conflicts: [
+      :too_narrow("b", from_line(1.21, :base, 2), from_line(1.29, :product, 1), 1),
+      :too_narrow("a", from_line(0.05, :base, 4), from_line(0.05, :base, 4), 1),
+    ],
+  }
+}

@@ -134,6 +134,10 @@ pub fn conflict(found: Conflict) -> Text {
       overridden_source = place(overridden.layer, overridden.line_number)
       "{tag}: unit {winner.unit} ({winner_source}) differs from {overridden.unit} ({overridden_source})"
     }
+    :too_narrow(tag, low, high, places) => {
+      precision = places.with_noun("decimal place", "decimal places")
+      "{tag}: low {traced_end(low)} would be above high {traced_end(high)} if rounded to {precision}"
+    }
   }
 }
 
