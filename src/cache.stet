@@ -3,6 +3,7 @@ import lru
 import sha256
 import ./layers { BadLine, PerLayer }
 import ./merge { EmptySet, MergedSet, Refusal }
+import ./rounding { Places }
 
 // A station switches among a few products and bands. A set weighs as much as its three files, and
 // the largest that can be fetched fits.
@@ -16,22 +17,23 @@ type Files = PerLayer<List<u8>>
 // `source` is the files that the set was merged from. Only proofs have it, so it takes no memory.
 data Kept { set: MergedSet, source: ProofOnly<Files> }
 
-pub type Cache { sets: lru.Lru<Hashes, Kept> }
+// Its sets are all rounded to the same `places`, so those needn't be in the key.
+pub type Cache { sets: lru.Lru<Hashes, Kept>, pub readonly places: Places? }
   claim lru.is_well_formed(@sets)
 
   // Whatever was asked for earlier, each set is the merge of three files that have its key's
   // hashes.
   claim every key: Hashes {
     if lru.value_of(@sets, key) is some(kept) {
-      hashes_of(kept.source) == key and is_merge_of(kept.set, kept.source)
+      hashes_of(kept.source) == key and is_merge_of(kept.set, kept.source, @places)
     }
   }
 
 pub data Served { set: MergedSet, was_cached: Bool }
 
-spec fn is_merge_of(set: MergedSet, files: Files) -> Bool {
+spec fn is_merge_of(set: MergedSet, files: Files, places: Places?) -> Bool {
   layers.parse(files) returns parsed
-    and merge.merge(parsed) returns merged
+    and merge.merge_to_places(parsed, places) returns merged
     and identical(merged, set)
 }
 
@@ -43,8 +45,8 @@ spec fn Cache.has_collision_with(self, contents: Files) -> Bool {
     and hashes_of(kept.source) == hashes_of(contents)
 }
 
-pub fn Cache.new() -> Cache {
-  Cache { sets: lru.Lru.new(max_entries: max_sets, max_weight: max_total_bytes) }
+pub fn Cache.new(places: Places? = none) -> Cache {
+  Cache { sets: lru.Lru.new(max_entries: max_sets, max_weight: max_total_bytes), places }
 }
 
 fn hashes_of(contents: PerLayer<List<u8>>) -> Hashes {
@@ -65,16 +67,18 @@ pub fn Cache.merged(edit self, contents: PerLayer<List<u8>>) -> Served
     fails BadLine | Refusal | EmptySet {
   // Cached or not, the answer is what merging these three files gives.
   claim if not (old self).has_collision_with(contents) {
-    if succeeds { is_merge_of(result.set, contents) }
+    if succeeds { is_merge_of(result.set, contents, @places) }
   }
 
   // Files are only refused for what reading or merging them finds.
   claim if fails BadLine(bad) { layers.parse(contents) fails bad }
   claim if fails Refusal(refusal) {
-    merge.merge(layers.parse(contents)) fails Refusal(found) and found == refusal
+    merge.merge_to_places(layers.parse(contents), @places) fails Refusal(found) and found == refusal
   }
 
-  claim if fails EmptySet(_) { merge.merge(layers.parse(contents)) fails EmptySet(_) }
+  claim if fails EmptySet(_) {
+    merge.merge_to_places(layers.parse(contents), @places) fails EmptySet(_)
+  }
 
   // A cached set was stored under all three of these files' hashes.
   claim if succeeds and result.was_cached {
@@ -84,7 +88,7 @@ pub fn Cache.merged(edit self, contents: PerLayer<List<u8>>) -> Served
 
   // Any other was merged from these files just now.
   claim if succeeds and not result.was_cached {
-    identical(result.set, merge.merge(layers.parse(contents)))
+    identical(result.set, merge.merge_to_places(layers.parse(contents), @places))
   }
 
   // A set is only ever stored under the hashes of the files that it was merged from.
@@ -98,7 +102,7 @@ pub fn Cache.merged(edit self, contents: PerLayer<List<u8>>) -> Served
   hashes = hashes_of(contents)
   if @sets.get(hashes) is some(kept) { return Served { set: kept.set, was_cached: true } }
 
-  set = merge.merge(layers.parse(contents))
+  set = merge.merge_to_places(layers.parse(contents), @places)
   weight = contents.base.size + contents.product.size + contents.temperature.size
   _ = @sets.put(hashes, Kept { set, source: proof_only(contents) }, weight)
   Served { set, was_cached: false }

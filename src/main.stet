@@ -1,4 +1,4 @@
-// limits [PRODUCT BAND]
+// limits [--places N] [PRODUCT BAND]
 //
 // Prints a station's merged alarm limits. LIMITS_URL says where the layers' files are.
 import cli
@@ -7,14 +7,18 @@ import io
 import settings
 import ./limits_server { Name, Selection, Server }
 import ./report
+import ./rounding { Places }
 import ./station { Station }
 
 // Prints the alarm limits for a product and a temperature band, from the server at LIMITS_URL.
 // With neither, it answers each line of standard input, which has to be PRODUCT BAND.
-data Options { product: Name?, band: Name? }
-  where (product is none) == (band is none), "PRODUCT needs a BAND after it"
+data Options {
+  product: Name?,
+  band: Name?,
+  places: Places?,  // round each low up and each high down to N decimal places
+} where (product is none) == (band is none), "PRODUCT needs a BAND after it"
 
-Options is cli.Cli { product as "PRODUCT", band as "BAND" }
+Options is cli.Cli { product as "PRODUCT", band as "BAND", places as "--places N" }
 
 // Apart from the help, all that goes to standard output is an answer that was made in the same
 // request, or errors.
@@ -73,7 +77,7 @@ fn run(server: Server, options: Options) -> u8 fails io.Error {
     options.product == asked.product and options.band == asked.band
   }
 
-  var station = Station.new(server)
+  var station = Station.new(server, options.places)
   if (options.product, options.band) is (some(product), some(band)) {
     return answer_once(edit station, Selection { product, band })
   }
@@ -83,7 +87,7 @@ fn run(server: Server, options: Options) -> u8 fails io.Error {
 }
 
 fn main() -> u8 {
-  options = cli.read<Options>("limits") catch e { return cli.report(e) }
+  options = cli.read<Options>("limits", reject_repeats: true) catch e { return cli.report(e) }
   server = configured_server() catch e { return io.report(exit_bad_usage, "error: {e}") }
 
   // The answer says why a call failed, so the client needn't log it too.

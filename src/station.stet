@@ -6,6 +6,7 @@ import ./limit_line
 import ./limits_server { KeepsChanging, Name, Selection, Server, Unavailable }
 import ./merge { EmptySet, Refusal }
 import ./report
+import ./rounding { Places }
 
 // Why a request got no limits.
 pub type NoLimits = refused(messages: List<Text>) | unavailable(message: Text)
@@ -19,7 +20,9 @@ pub fn NoLimits.messages(self) -> List<Text> {
 
 pub type Station { server: Server, cache: Cache }
 
-pub fn Station.new(take server: Server) -> Station { Station { server, cache: Cache.new() } }
+pub fn Station.new(take server: Server, places: Places? = none) -> Station {
+  Station { server, cache: Cache.new(places) }
+}
 
 pub fn Station.answer(edit self, selection: Selection) -> Text fails NoLimits {
   // The cache is only asked about the files that this same request has just found to be current.
