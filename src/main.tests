@@ -708,8 +708,8 @@ type ModelBand = hot | cold
 type ModelFile = base | product(ModelProduct) | temperature(ModelBand)
 type ModelUnit = celsius | bar
 
-// The model only has whole numbers, so this is the largest that's in range.
-const model_max = 9_223_372_036
+// The model counts in hundredths, so this is the largest number that's in range.
+const model_max = 922_337_203_685
 
 table ModelAmount | value: Int {
   zero            | 0
@@ -757,10 +757,27 @@ fn model_line(pair: ModelPair) -> ModelLine {
   }
 }
 
+fn model_number(hundredths: Int) -> Text {
+  sign = if hundredths < 0 { "-" } else { "" }
+  (whole, fraction) = (hundredths.abs() / 100, hundredths.abs() % 100)
+  if fraction == 0 { return "{sign}{whole}" }
+  "{sign}{whole}.{fraction.zero_pad(2).trim_suffix("0")}"
+}
+
+// Moves a number by `direction`, a hundredth at a time, until the station can hold it.
+fn model_rounded(hundredths: Int, direction: Int, places: Places?) -> Int {
+  var value = hundredths
+  while (places == 0 and value % 100 != 0) or (places == 1 and value % 10 != 0) {
+    value += direction
+  }
+
+  value
+}
+
 fn model_text(lines: Map<ModelTag, ModelLine>) -> Text {
   lines
     .map((tag, line) => {
-      numbers = line.ends.filter_map(end => "{try end}").join(" ")
+      numbers = line.ends.filter_map(end => model_number(try end)).join(" ")
       "{line.keyword}{tag.spelling} {line.unit} {numbers}\n"
     })
     .join("")
@@ -781,6 +798,8 @@ data ModelSource { layer: Str, line_number: Int, line: ModelLine }
 fn ModelSource.place(self) -> Text { "{@layer} line {@line_number}" }
 
 data ModelEnd { value: Int, layers: Text, places: Text }
+
+fn ModelEnd.traced(self) -> Text { "{model_number(@value)} ({@places})" }
 
 // Looks down from the most specific line, until one sets the low (side 0) or the high (side 1).
 fn model_end(defined: [ModelSource], side: Int) -> ModelEnd {
@@ -807,6 +826,7 @@ fn model_answer(
   files: ModelFiles,
   product: ModelProduct,
   band: ModelBand,
+  places: Places?,
   revision: fn(Str) -> Int,
 ) -> Text {
   from_the_base_up: List<(Str, ModelFile, Text)> = [
@@ -832,12 +852,21 @@ fn model_answer(
     }
   }
 
+  var too_narrow = ""
   for model_tag, defined in sources {
     tag = model_tag.spelling
     winner = defined[defined.size - 1]
     (unit, low, high) = (winner.line.unit, model_end(defined, 0), model_end(defined, 1))
     layers = if low.layers == high.layers { low.layers } else { "{low.layers}/{high.layers}" }
-    answer.add("limit {tag} {unit} {low.value} {high.value} {layers}\n")
+    (up, down) = (model_rounded(low.value, 1, places), model_rounded(high.value, -1, places))
+    answer.add("limit {tag} {unit} {model_number(up)} {model_number(down)} {layers}\n")
+    if places is some(count) and up > down {
+      precision = if count == 1 { "1 decimal place" } else { "{count} decimal places" }
+      too_narrow.add(
+        "error: {tag}: low {low.traced()} would be above high {high.traced()} if rounded to {precision}\n"
+      )
+    }
+
     first = sources.keys().filter(other => other.meant == model_tag.meant)[0]
     if first != model_tag {
       first_place = sources[first][sources[first].size - 1].place()
@@ -847,9 +876,7 @@ fn model_answer(
     }
 
     if low.value > high.value {
-      errors.add(
-        "error: {tag}: low {low.value} ({low.places}) is above high {high.value} ({high.places})\n"
-      )
+      errors.add("error: {tag}: low {low.traced()} is above high {high.traced()}\n")
     }
 
     for other in defined.filter(source => source.line.unit != unit) {
@@ -863,15 +890,23 @@ fn model_answer(
     errors.add("error: the three layers define no limits\n")
   }
 
+  if errors.is_empty() { errors = too_narrow }
   (if errors.is_empty() { answer } else { errors }) + "end\n"
 }
 
-fn check_answer(answer: Str, files: ModelFiles, product: ModelProduct, band: ModelBand) {
+fn check_answer(
+  answer: Str,
+  files: ModelFiles,
+  product: ModelProduct,
+  band: ModelBand,
+  places: Places?,
+) {
   expect answer.replace("set cached\n", "set merged\n")
-    == model_answer(files, product, band, name => Peers.files["{name}.limits"].revision)
+    == model_answer(files, product, band, places, name => Peers.files["{name}.limits"].revision)
 }
 
 test "a console's answers match a model that has no cache" (actions: Actions, has_base: Bool) {
+  places: Places? = each(none, 0, 1)
   with_plant(() => {
     var files = Map<ModelFile, Map<ModelTag, ModelLine>>()
     for file in [
@@ -891,7 +926,7 @@ test "a console's answers match a model that has no cache" (actions: Actions, ha
       publish_model(:base, files[:base])
     }
 
-    console = start_command("")
+    console = start_command(if places is some(count) { "--places {count}" } else { "" })
     for action in actions {
       match action {
         :set(file, tag, pair) => {
@@ -902,11 +937,12 @@ test "a console's answers match a model that has no cache" (actions: Actions, ha
           files[file] = Map()
           publish_model(file, files[file])
         }
-        :ask(product, band) => check_answer(ask(console, "{product} {band}"), files, product, band)
+        :ask(product, band) =>
+          check_answer(ask(console, "{product} {band}"), files, product, band, places)
       }
     }
 
-    check_answer(ask(console, "widget hot"), files, :widget, :hot)
+    check_answer(ask(console, "widget hot"), files, :widget, :hot, places)
   })
 }
 
@@ -916,10 +952,11 @@ fn check_layers(
   base: Map<ModelTag, ModelLine>,
   product: Map<ModelTag, ModelLine>,
   temperature: Map<ModelTag, ModelLine>,
+  places: Places?,
 ) {
   contents =
     helpers.files("units: C bar\n{model_text(base)}", model_text(product), model_text(temperature))
-  var cache = Cache.new()
+  var cache = Cache.new(places)
   revisions = PerLayer<Text> { base: "r1", product: "r1", temperature: "r1" }
   answer = report.limits(revisions, cache.merged(contents)) catch e {
     report.errors(match e {
@@ -931,7 +968,7 @@ fn check_layers(
 
   files: ModelFiles =
     Map.of_pairs([(:base, base), (:product(:widget), product), (:temperature(:hot), temperature)])
-  expect answer == model_answer(files, :widget, :hot, _ => 1)
+  expect answer == model_answer(files, :widget, :hot, places, _ => 1)
 }
 
 // An empty file, and one for each of these lines.
@@ -954,10 +991,11 @@ test "any three lines for a tag get the model's answer" {
     for high in ModelAmount.all { pairs.push(:shift(:celsius, low, high)) }
   }
 
+  places: Places? = each(none, 1)
   files = one_line_files([:oven], pairs)
   for base in files {
     for product in files {
-      for temperature in files { check_layers(base, product, temperature) }
+      for temperature in files { check_layers(base, product, temperature, places) }
     }
   }
 }
@@ -973,15 +1011,16 @@ test "any three lines that differ in unit or spelling get the model's answer" {
     ])
   }
 
+  places: Places? = each(none, 1)
   files = one_line_files([:oven, :oven_title], pairs)
   for base in files {
     for product in files {
-      for temperature in files { check_layers(base, product, temperature) }
+      for temperature in files { check_layers(base, product, temperature, places) }
     }
   }
 }
 
 test "files of several lines get the model's answer" (lines: [[(ModelTag, ModelPair); 4]; 3]) {
   files = lines.map(file => Map.of(file, ((tag, pair)) => (tag, model_line(pair))))
-  check_layers(files[0], files[1], files[2])
+  check_layers(files[0], files[1], files[2], each(none, 0, 1, 2))
 }

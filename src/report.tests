@@ -1,4 +1,5 @@
 import ./ends { End }
+import ./rounding
 
 fn end_from(layer: Layer, value: Number) -> End {
   source = PerLayer {
@@ -43,4 +44,15 @@ test "a line break in a message can't pass for a limit" {
   line_break = each("\n", "\r", "\r\n", "\u{b}", "\u{c}", "\u{85}", "\u{2028}", "\u{2029}")
   printed = errors(["a{line_break}limit oven C 1 2 base"])
   expect printed == "error: a{"\u{fffd}".repeat(line_break.char_count())}limit oven C 1 2 base\n"
+}
+
+test "a rounded number is printed with no more than its places" (
+  a: Number,
+  b: Number,
+  places: rounding.Places,
+) {
+  (low, high) = rounding.inward(min(a, b), max(a, b), places) else return
+  for printed in [number(low), number(high)] {
+    expect (printed.cut('.').1 else "").size <= places and printed != "-0"
+  }
 }
