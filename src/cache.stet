@@ -29,6 +29,10 @@ pub type Cache { sets: lru.Lru<Hashes, Kept>, pub readonly places: Places? }
     }
   }
 
+  claim every key: Hashes {
+    if lru.value_of(@sets, key) is some(kept) { kept.set.fits(@places) }
+  }
+
 pub data Served { set: MergedSet, was_cached: Bool }
 
 spec fn is_merge_of(set: MergedSet, files: Files, places: Places?) -> Bool {
@@ -70,7 +74,11 @@ pub fn Cache.merged(edit self, contents: PerLayer<List<u8>>) -> Served
     if succeeds { is_merge_of(result.set, contents, @places) }
   }
 
-  // Files are only refused for what reading or merging them finds.
+  // Even a hash collision can't serve more decimal places than the station holds.
+  claim @places == old @places
+  claim if succeeds { result.set.fits(@places) }
+
+  // Files are only refused for what reading, merging or rounding them finds.
   claim if fails BadLine(bad) { layers.parse(contents) fails bad }
   claim if fails Refusal(refusal) {
     merge.merge_to_places(layers.parse(contents), @places) fails Refusal(found) and found == refusal

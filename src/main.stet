@@ -77,6 +77,9 @@ fn run(server: Server, options: Options) -> u8 fails io.Error {
     options.product == asked.product and options.band == asked.band
   }
 
+  // The option applies to every request.
+  claim before Station.answer(asked, _) { asked.places() == options.places }
+
   var station = Station.new(server, options.places)
   if (options.product, options.band) is (some(product), some(band)) {
     return answer_once(edit station, Selection { product, band })

@@ -254,6 +254,12 @@ fn winner_for(layers: PerLayer<EntriesByTag>, tag: Text, limit: Limit) -> read E
 }
 
 fn trace_end(layers: PerLayer<EntriesByTag>, tag: Text, end: End) -> TracedEnd {
+  claim result.value == end.value
+  claim every layer: Layer {
+    result.line_numbers.of(layer)
+      == if end.source.of(layer) { layers.of(layer).get(tag)?.line_number } else { none }
+  }
+
   var line_numbers = PerLayer<Int?> { base: none, product: none, temperature: none }
   for layer in Layer.all {
     if end.source.of(layer) { line_numbers.of(layer) = layers.of(layer)[tag].line_number }
@@ -450,10 +456,78 @@ pub fn merge(layers: PerLayer<EntriesByTag>) -> MergedSet fails Refusal | EmptyS
   MergedSet { limits }
 }
 
+// Whether `rounded` has the same tags, units and sources, with each low rounded up and each high
+// down.
+spec fn is_rounding_of(rounded: LimitsByTag, exact: LimitsByTag, places: Places) -> Bool {
+  every tag: Text {
+    if exact.get(tag) is some(limit) {
+      rounded.get(tag) is some(served) and rounds_to(limit, served, places)
+    } else {
+      not rounded.has(tag)
+    }
+  }
+}
+
+spec fn rounds_to(limit: Limit, served: Limit, places: Places) -> Bool {
+  served.unit == limit.unit
+    and served.low.source == limit.low.source
+    and served.high.source == limit.high.source
+    and rounding.rounds_up_to(limit.low.value, served.low.value, places)
+    and rounding.rounds_down_to(limit.high.value, served.high.value, places)
+}
+
+spec fn is_too_narrow(limit: Limit, places: Places) -> Bool {
+  rounding.is_too_narrow(limit.low.value, limit.high.value, places)
+}
+
+// Whether this pair really is too narrow, and the conflict names every line behind each end.
+spec fn is_narrow_pair(layers: PerLayer<EntriesByTag>, places: Places, conflict: Conflict) -> Bool {
+  conflict is :too_narrow(tag, low, high, named_places)
+    and named_places == places
+    and is_trace_of(entries_of(layers, tag), :low, low)
+    and is_trace_of(entries_of(layers, tag), :high, high)
+    and rounding.is_too_narrow(low.value, high.value, places)
+}
+
+// Whether a station that holds this many places can take every limit as it is.
+pub spec fn MergedSet.fits(self, places: Places?) -> Bool {
+  count = places else return true
+  every _, limit in @limits {
+    rounding.fits(limit.low.value, count) and rounding.fits(limit.high.value, count)
+  }
+}
+
 fn round_limits(take set: MergedSet, layers: PerLayer<EntriesByTag>, places: Places) -> MergedSet
     fails Refusal {
+  proved require every tag: Text { ends.come_to(entries_of(layers, tag), set.limits.get(tag)) }
+  claim if succeeds { is_rounding_of(result.limits, (old set).limits, places) }
+  claim fails == any _, limit in (old set).limits { is_too_narrow(limit, places) }
+  claim if fails Refusal(refusal) {
+    not refusal.conflicts.is_empty() and every conflict: Conflict {
+      refusal.conflicts.has(conflict) == is_narrow_pair(layers, places, conflict)
+    }
+  }
+
+  spec exact = set.limits
   var limits = take set.limits, conflicts = List<Conflict>()
   for tag, edit limit in limits {
+    invariant every conflict: Conflict {
+      conflicts.has(conflict)
+        == (is_narrow_pair(layers, places, conflict) and not _rest.has(tag_of(conflict)))
+    }
+
+    invariant conflicts.is_empty()
+      == every done, was in exact { _rest.has(done) or not is_too_narrow(was, places) }
+    invariant every done, was in exact {
+      limits.get(done) is some(now)
+        and now.low.value <= now.high.value
+        and if _rest.has(done) or is_too_narrow(was, places) {
+          now == was
+        } else {
+          rounds_to(was, now, places)
+        }
+    }
+
     if rounding.inward(limit.low.value, limit.high.value, places) is some((low, high)) {
       limit.low.value = low
       limit.high.value = high
@@ -471,6 +545,45 @@ fn round_limits(take set: MergedSet, layers: PerLayer<EntriesByTag>, places: Pla
 // comes last, so it has no part in a shift or in the merge's own refusals.
 pub fn merge_to_places(layers: PerLayer<EntriesByTag>, places: Places?) -> MergedSet
     fails Refusal | EmptySet {
+  // Whatever the merge refuses gets the same refusal.
+  claim if merge(layers) fails problem { fails problem }
+
+  claim if merge(layers) returns exact {
+    if places is some(count) {
+      (fails == any _, limit in exact.limits { is_too_narrow(limit, count) })
+        and (fails or is_rounding_of(result.limits, exact.limits, count))
+    } else {
+      succeeds and identical(result, exact)
+    }
+  }
+
+  // Any other refusal lists every pair that's too narrow, and nothing else.
+  claim if fails and merge(layers) returns _ and places is some(count) {
+    fails Refusal(refusal) and every conflict: Conflict {
+      refusal.conflicts.has(conflict) == is_narrow_pair(layers, count, conflict)
+    }
+  }
+
+  claim if fails Refusal(refusal) { not refusal.conflicts.is_empty() }
+  claim if succeeds { result.fits(places) }
+
+  // No alarm comes later than the files say, and none comes for a reading that the station can hold
+  // and the files allow.
+  claim if succeeds {
+    every tag, served in result.limits {
+      ends.exact_value(entries_of(layers, tag), :low) is some(low)
+        and ends.exact_value(entries_of(layers, tag), :high) is some(high)
+        and every reading: Number {
+          is_allowed = low <= reading.units <= high
+          if served.low.value <= reading <= served.high.value {
+            is_allowed
+          } else {
+            not is_allowed or (places is some(count) and not rounding.fits(reading, count))
+          }
+        }
+    }
+  }
+
   set = merge(layers)
   round_limits(set, layers, places else return set)
 }

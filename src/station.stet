@@ -20,7 +20,11 @@ pub fn NoLimits.messages(self) -> List<Text> {
 
 pub type Station { server: Server, cache: Cache }
 
+pub spec fn Station.places(self) -> Places? { @cache.places }
+
 pub fn Station.new(take server: Server, places: Places? = none) -> Station {
+  claim result.places() == places
+
   Station { server, cache: Cache.new(places) }
 }
 
@@ -37,6 +41,10 @@ pub fn Station.answer(edit self, selection: Selection) -> Text fails NoLimits {
     (last Server.current returned snapshot and snapshot.revisions == revisions)
       and (last Cache.merged returned merged and identical(merged, served))
   }
+
+  // No limit in it has more decimal places than the station holds.
+  claim @places() == (old self).places()
+  claim before report.limits(_, served) { served.set.fits((old self).places()) }
 
   claim if succeeds { last report.limits returned text and text == result }
 
@@ -87,6 +95,7 @@ fn parse_request(line: [u8]) -> Selection? {
 // gets exactly one for each line.
 pub fn Station.reply(edit self, line: [u8]) fails io.Error {
   claim io.write_stdout.calls.size == 1
+  claim @places() == (old self).places()
 
   // It answers for the product and the band that the line names.
   claim Station.answer.calls.size == if parse_request(line) is none { 0 } else { 1 }
