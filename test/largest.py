@@ -32,6 +32,7 @@ FILES = {
     "/products/shifted.limits": full_of_changes("shift: t{:06} C 2 -5\n"),
     "/temperature/capped.limits": full_of_changes("high: t{:06} C 700.5\n"),
     "/products/misspelled.limits": full_of_changes("low: u{:06} C 2.125\n"),
+    "/products/narrow.limits": full_of_changes("t{:06} C 1.25 1.75\n"),
     "/products/too-big.limits": b"#" * (MAX_FILE_BYTES + 1),
 }
 
@@ -55,15 +56,22 @@ class Handler(http.server.BaseHTTPRequestHandler):
 server = http.server.ThreadingHTTPServer(("127.0.0.1", int(os.environ["PORT"])), Handler)
 threading.Thread(target=server.serve_forever, daemon=True).start()
 
-run = subprocess.run(
-    [os.environ["PROGRAM"]],
-    input="big hot\ntoo-big hot\nbig hot\nplain hot\nbig hot\ncapitals hot\n"
-    "shifted capped\nmisspelled capped\n",
-    env={**os.environ, "LIMITS_URL": os.environ["URL"]},
-    capture_output=True,
-    text=True,
-    timeout=120,
-    check=True,
+
+def console(requests, options=()):
+    return subprocess.run(
+        [os.environ["PROGRAM"], *options],
+        input=requests,
+        env={**os.environ, "LIMITS_URL": os.environ["URL"]},
+        capture_output=True,
+        text=True,
+        timeout=120,
+        check=True,
+    )
+
+
+run = console(
+    "big hot\ntoo-big hot\nbig hot\nplain hot\nbig hot\ncapitals hot\n"
+    "shifted capped\nmisspelled capped\n"
 )
 first, too_big, again, plain, dropped, capitals, shifted, misspelled, rest = run.stdout.split("end\n")
 
@@ -101,4 +109,14 @@ assert misspelled == "".join(
     f"error: u{tag:06}: product line {tag + 1} changes a limit that no layer below sets\n"
     for tag in range(CHANGES)
 ), misspelled[:500]
+assert rest == "" and run.stderr == "", run.stderr
+
+run = console("shifted capped\nnarrow hot\n", ["--places", "0"])
+rounded, narrow, rest = run.stdout.split("end\n")
+assert rounded == shifted.replace(" 700.5 ", " 700 "), rounded[:500]
+assert narrow == "".join(
+    f"error: t{tag:06}: low 1.25 (product line {tag + 1}) would be above"
+    f" high 1.75 (product line {tag + 1}) if rounded to 0 decimal places\n"
+    for tag in range(TAGS // 4, CHANGES)
+), narrow[:500]
 assert rest == "" and run.stderr == "", run.stderr
