@@ -74,23 +74,24 @@ These lines never add a tag, so **a tag that a band changes has to be in the bas
 The server has to send each file with an `ETag` or a `Last-Modified`, which is its revision. Publish a file by renaming it into place, since one that's only partly saved looks whole if it's empty or stops at a line's end. NOTES.md has the finer rules.
 
 ## What's proved, and what's tested
-Proved, from the server's responses to what's printed:
-- **Fetching.** A request's files are its last reading, and the reading before it found the same revisions and contents. Each file is the body of a 200 response whose end was marked, to a call for that layer's path, and has that response's revision. No response that the client returned in that request had an `Age` other than 0. Fetching fails only if a file can't be fetched, or if four readings have no two in a row that agree.
-- **Reading.** Each layer's limits are just what the lines of its own file say, and only blank lines and comments are skipped. A limit line is accepted exactly when it's a plain name, a declared unit and two decimal numbers that fit. The same goes for the fields after `shift:`, and with one number, for those after `low:` or `high:`. No line of any of those kinds is read as units, since a unit can't be a number. Files are refused exactly when the units aren't properly declared, a line is bad or has no ending, or a tag has two lines in one file, and the refusal gives the first such line.
-- **Merging.** A merged set has exactly the tags that have a limit line. Each end is exactly the value from the most specific layer that sets that end, plus the shifts above that layer, and its source is just those layers. A `low:`, `high:` or `shift:` line never moves an end that it leaves alone. A set is never empty, and never has a low above its high, or two tags that differ only in letter case. A merge is refused exactly when it would break one of those rules, when the layers give a tag different units, or when a line has no limit below it or shifts one out of range. A refusal for conflicts has every one of them and no other, each with the lines that clash. For a low above its high, those are all the lines behind each end. A line that can't be applied is part of no other conflict.
-- **Rounding.** With `--places N`, no limit in any answer's set has more than N decimal places, cached or not. Each low becomes the least such number that isn't below it, and each high the greatest that isn't above it, and the tags, units and sources stay the same. So no alarm comes later than the files say, and none comes for a reading of N places that the files allow. A rounded set has no low above its high either. A set that merges is refused exactly when it has a pair that's too narrow, and the refusal has just those pairs, with all the lines behind each end. What the merge itself refuses gets the same refusal, and without the option, the merged set is served as it is.
-- **The cache.** Cached or not, an answer's set is what merging the three files of that same request gives, with any rounding, unless two different files have the same SHA-256 hash.
-- **Printing.** An answer has one line for each revision and each limit of its set, and no other limit. Apart from its help, standard output gets only an answer that was made in the same request, or lines that begin with `error: ` and then `end`. A request that fails prints no limits, and a refusal has a line for each conflict.
-- **Exit codes.** Unless its output is lost, a single request's code is 0 exactly when it printed an answer, 1 when it was refused, and 3 when the files couldn't be had.
+The proofs cover which limits an answer has, and that each gets a line. **What that line says is only tested, including its numbers.** So is the HTTP exchange itself, since the proofs start from the responses that it hands over. They also don't rule out a crash, such as running out of memory.
 
-The proofs start at the responses that Stet's HTTP client returns. Below that, src/tries.stet makes each try, where only the test of `Age` and the joining of a body's pieces are proved. The proofs are about calls that finish. They don't rule out a crash, such as running out of memory.
+Proved:
+- **Fetching.** Every request downloads all three files until it gets the same revisions and contents twice in a row, and uses those. Each file and its revision come from one 200 response for that layer, which marked where the file ends. No limits are served if a response had an `Age` other than 0. Fetching fails only if a file can't be fetched, or if the files are still changing at the fourth download.
+- **Reading.** Each layer has just what the lines of its own file say, and only blank lines and comments are skipped. A limit line is accepted exactly when it's a tag, a declared unit and two decimal numbers that fit. So are the fields after `shift:`, and with one number, those after `low:` or `high:`. No valid line is ever read as units. Reading fails exactly when the units aren't properly declared, a line is bad or has no ending, or a tag has two lines in one file. The refusal is for the first such line.
+- **Merging.** A set has exactly the tags that have a limit line. Each end is the value from the most specific layer that sets it, plus the shifts above that layer, and its source is just those layers. A `low:`, `high:` or `shift:` line never moves an end that it leaves alone.
+- **Conflicts.** A merge is refused exactly when the set would be empty, a low is above its high, two tags differ only in letter case, the layers give a tag different units, or a line has no limit below it or shifts one out of range. The refusal has every conflict and no other, each with the lines that clash. For a low above its high, those are all the lines behind each end.
+- **Rounding.** With `--places N`, no limit has more than N decimal places, cached or not. Each low goes up and each high down, no further than it has to, so no alarm comes later than the files say. Tags, units and sources stay the same, and no low ends up above its high. Rounding refuses a set exactly when it has pairs that are too narrow, and the refusal has just those, with all the lines behind each end. Other refusals stay as they are, and without the option, nothing is rounded.
+- **The cache.** Cached or not, an answer has the set that this same request's three files give, unless two different files have the same SHA-256 hash.
+- **Printing.** An answer has one line for each revision and each limit, and a refusal has one for each conflict. A request that fails prints no limits. Apart from the help, standard output gets only the answer that was made in that request, or lines that begin with `error: ` and then `end`.
 
 Only tested:
-- How the three paths are spelled below `LIMITS_URL`, the retries, the 5 s that a file gets, that a stored copy isn't retried, and that a body which breaks off is noticed. The tests also change a layer, or fail a call, partway through a request.
-- The words within a printed line: the order of a limit's fields, that its numbers read back exactly and are spelled with no more than N places, how its ends' sources are spelled out, and an error's reason, layers and line numbers. Whole sessions are compared, to the letter, with a model that has no cache, with and without `--places`. So is every stack of three lines for a tag, from a few dozen of all kinds.
+- **What a printed line says:** a limit's tag, unit, numbers and sources, that a rounded number is written with no more than N places, and an error's reason, layers and line numbers. Whole sessions are compared, to the letter, with a model that has no cache, with and without `--places`. So is every stack of three lines for a tag, from a few dozen of all kinds.
+- **The HTTP exchange:** that each layer is asked for at the right path below `LIMITS_URL`, that no `Age` header is lost on the way, that a download which breaks off is noticed, which calls are retried, and the 5 s and 16 MiB that a file gets. The tests also change a layer, or fail a call, partway through a request.
+- **Exit codes.** A single request is proved to choose 0 exactly when it printed an answer, 1 when it was refused, and 3 when the files couldn't be had. That the process exits with that code is only tested, as are codes 2 and 4.
+- Reading the command line, including which values `--places` takes, and that every line of input is answered.
 - The order of the limits and of the conflicts, that no conflict is listed twice, and which of two spellings in one file counts as the first.
-- Reading the command line, including which values `--places` takes, that every line of input is answered, that the process exits with its request's code, and exit codes 2 and 4.
-- That the cache does get reused, its two limits, and which set it drops.
+- That the cache does get reused, how much it holds, and which set it drops.
 - Three files of the largest size, with a million tags, which take about a second and 450 MB, and files of that size that are full of the other three kinds of line, or of limits to round. In runs by hand, 4.3 million different tags took 1.5 GB, a refusal with 3.7 million conflicts of spelling took 2.4 GB, and one with 3.6 million lines that can't be applied, or 3.1 million pairs that are too narrow, took 1.7 GB.
 
 A change that's made after a file's last check is only seen by the next request. If the server is slow, that check can be 40 s before the answer. A response with any `Age` other than 0 is refused as a proxy's stored copy. But a proxy that ignores `Cache-Control: no-cache` and sends no `Age` can still hide a change, for as long as it keeps its copy.
