@@ -1,7 +1,7 @@
 # Notes
 
 ## Open questions about the spec
-- **What should a station get if a pair is too narrow for its places?** With `--places 1`, 1.21 to 1.29 would round to a low of 1.3 and a high of 1.2, and so would a pair whose ends are both 1.25. The ticket doesn't say. Serving that breaks rule 3, widening it breaks rule 11, and leaving it out breaks rule 1. So the whole request is refused, and that station gets no limits until the files change, though stations with more places still do.
+None.
 
 ## Rules that must always hold
 1. Each end of a limit is exactly the value from the most specific layer that sets that end, plus the shifts above that layer, and I'm told just those layers. Only `--places` rounds it, once, after all of its shifts. Temperature is over product, and product over base. No limit is lost or made up.
@@ -15,6 +15,7 @@
 9. A `low:`, `high:` or `shift:` line never adds a tag, never moves an end that it leaves alone, and is never silently dropped for want of a limit to change.
 10. With `--places N`, no limit that I get has more than N decimal places, cached or not.
 11. Rounding never lowers a low or raises a high, and never moves an end further than it has to.
+12. A pair that's too narrow to round refuses the whole request. It's never widened or left out.
 
 ## Other rules
 - A tag, a product or a band is ASCII letters, digits, `.`, `_` and `-`, and begins with a letter or a digit. A unit is any word that has no `#` and doesn't have the form of a number, however large or long. So `1/min` and `m3` are units, and `1` isn't. Letter case matters in all of them, so `mV` and `MV` are two units.
