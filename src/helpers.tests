@@ -1,6 +1,6 @@
 // Helpers that several modules' tests share.
 import fake_net
-import test_peers { with_peers }
+import test_peers { Step, with_peers }
 import ./layers { PerLayer }
 import ./limits_server
 
@@ -13,35 +13,56 @@ pub fn file_response(revision: Str, contents: Str) -> Text {
   "HTTP/1.1 200 OK\r\netag: {revision}\r\ncontent-length: {contents.size}\r\nconnection: close\r\n\r\n{contents}"
 }
 
+// The same, from a server that doesn't say that it will close the connection.
+pub fn kept_response(revision: Str, contents: Str) -> Text {
+  file_response(revision, contents).replace("connection: close\r\n", "")
+}
+
 pub fn status_response(status: Int) -> Text {
   "HTTP/1.1 {status} Other\r\netag: e\r\ncontent-length: 0\r\nconnection: close\r\n\r\n"
 }
 
-// Runs `program` against a scripted limits server. `respond` is given the number of earlier
-// requests and the path, and returns the bytes to send. The server then closes the connection, or
-// if it `stalls`, leaves it open. `dials` says how the first attempts to connect go.
-pub fn with_server<R: Owned>(
-  respond: fn(Int, Str) -> Text,
+// A call, as a scripted server hears it. `earlier` is the number of calls before it.
+pub data Heard { path: Text, earlier: Int }
+
+// Runs `program` against a limits server that takes `script`'s steps for each call. `dials` says
+// how the first attempts to connect go.
+pub fn run_script<R: Owned>(
+  script: fn(Heard) -> List<Step>,
   program: concurrent fn(limits_server.Server) -> R,
-  stalls: Bool = false,
   dials: List<fake_net.ConnectOutcome> = [],
-) -> R {
+) -> test_peers.RunResult<R> {
   server = limits_server.at("http://limits:80")
-  var requests = 0
-  outcome = with_peers(
+  var calls = 0
+  with_peers(
     1h,
     [test_peers.Server { port: 80, dials }],
     [],
     (_, received) => {
       request = test_peers.read_http_message(edit received) else return []
       expect request.starts_with("GET ") and request.contains("cache-control: no-cache")
-      response = respond(requests, request.words().get(1) else panic("a request has a path"))
-      requests += 1
-      if stalls { return [test_peers.send(10, response)] }
-      [test_peers.send(10, response), test_peers.Step { action: :close }]
+      path = request.words().get(1) else panic("a request has a path")
+      calls += 1
+      script(Heard { path, earlier: calls - 1 })
     },
     () => program(server),
   )
+}
+
+// Runs `program` against a server that sends one response to each call. `respond` is given the
+// number of earlier requests and the path, and returns the bytes to send. The server then closes
+// the connection, or if it `stalls`, leaves it open.
+pub fn with_server<R: Owned>(
+  respond: fn(Int, Str) -> Text,
+  program: concurrent fn(limits_server.Server) -> R,
+  stalls: Bool = false,
+  dials: List<fake_net.ConnectOutcome> = [],
+) -> R {
+  outcome = run_script(call => {
+    response = test_peers.send(10, respond(call.earlier, call.path))
+    if stalls { [response] } else { [response, Step { action: :close }] }
+  }, program, dials)
+
   expect outcome.unfinished_steps.is_empty()
   take outcome.result else panic("the program ends within an hour")
 }

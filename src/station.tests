@@ -1,7 +1,9 @@
 import client
 import fake_net
 import system
-import ./helpers { file_response, status_response, with_server }
+import tasks
+import test_peers { Step }
+import ./helpers { Heard, file_response, kept_response, run_script, status_response, with_server }
 
 with fake_net, Http = client.new_pool(quiet: true), Stdout = system.FakeStdout.new()
 
@@ -192,4 +194,66 @@ test "a try that runs out of time isn't the reason if a later one gets a respons
   )
   expect printed
     == ["error: can't fetch the base layer: the server responded with status 404\nend\n"]
+}
+
+// ## A console that stays up
+
+fn usual_file(path: Str) -> Str {
+  match path {
+    "/base.limits" => "units: C bar\noven C 150.25 219.75\nfeed bar 1.59 4\n"
+    "/products/p.limits" => "oven C 160 200\nfeed bar 2 3\n"
+    else => ""
+  }
+}
+
+const usual_answer = """
+  set merged
+  revision base 1
+  revision product 1
+  revision temperature 1
+  limit oven C 160 200 product
+  limit feed bar 2 3 product
+  end
+
+  """
+
+fn as_cached(answer: Str) -> Text { answer.replace("set merged", "set cached") }
+
+// Returns the answers of a new station that asks for `p t`, and pauses after each answer.
+fn console_answers(requests: Int, pause: Duration, script: fn(Heard) -> List<Step>) -> List<Text> {
+  _ = run_script(script, server => {
+    var station = Station.new(server)
+    for _ in 0..requests {
+      station.reply("p t") catch e { panic("{e}") }
+      _ = tasks.sleep(pause)
+    }
+  })
+
+  Stdout.write_unbuffered.calls.map(call => call.args.data.utf8_lossy())
+}
+
+test "a single 503 is tried again, even after a long outage" {
+  var calls_in_request = List.filled(101, 0)
+  printed = console_answers(101, 250ms, call => {
+    request = Stdout.write_unbuffered.calls.size
+    calls_in_request[request] += 1
+    if request < 100 or calls_in_request[request] == 1 {
+      [test_peers.send(1, status_response(503))]
+    } else {
+      [test_peers.send(1, kept_response("1", usual_file(call.path)))]
+    }
+  })
+
+  busy = "error: can't fetch the base layer: the server responded with status 503\nend\n"
+  expect calls_in_request[..100] == List.filled(100, 3)
+  expect printed == List.filled(100, Text(busy)) + [usual_answer]
+}
+
+test "a server that closes each connection without saying so fails no request" {
+  printed = console_answers(26, 2s, call => [
+    test_peers.send(10, kept_response("1", usual_file(call.path))),
+    Step { after_ms: 5, action: :close },
+  ])
+
+  expect printed == [Text(usual_answer)] + List.filled(25, as_cached(usual_answer))
 }
