@@ -1,6 +1,8 @@
 import client
 import fake_net
-import ./helpers { file_response, files, status_response, with_server }
+import tasks
+import test_peers { Step }
+import ./helpers { file_response, files, run_script, status_response, with_server }
 
 with fake_net, Http = client.new_pool(quiet: true)
 
@@ -147,4 +149,63 @@ test "the first reading isn't used if the second one fails" {
   })
 
   expect outcome == product_is_unavailable(:status(404))
+}
+
+// ## Many calls from one process
+
+type TryFault = status_429 | status_502 | status_503 | status_504 | closed | reset | cut | stalled
+
+fn TryFault.steps(self) -> List<Step> {
+  match self {
+    :closed => [Step { action: :close }]
+    :reset => [Step { action: :reset }]
+    :cut => [
+      test_peers.send(1, file_response("1", "#\n").trim_suffix("\n")),
+      Step { action: :close },
+    ]
+    :stalled => []
+    :status_429 => [test_peers.send(1, status_response(429))]
+    :status_502 => [test_peers.send(1, status_response(502))]
+    :status_503 => [test_peers.send(1, status_response(503))]
+    :status_504 => [test_peers.send(1, status_response(504))]
+  }
+}
+
+type FailedTries = Int where 0 <= it <= 3
+type PauseMs = Int where 0 <= it <= 2000
+
+// For half a minute, each call's first tries fail in this way.
+data Spell { fault: TryFault, failed_tries: FailedTries, pause_ms: PauseMs }
+type Spells = List<Spell> where it.size <= 3
+
+test "each call gets its three tries within 20 s, whatever earlier calls met" (spells: Spells) {
+  // A call's product is named for its spell and its number, so the server can tell its tries apart.
+  var tries_of = Map<Text, Int>()
+  outcome = run_script(
+    call => {
+      product = call.path.trim_prefix("/products/").trim_suffix(".limits")
+      spell = spells[product.cut('-').0.to_int() else panic("a product begins with its spell")]
+      tries_of.increment(product)
+      if tries_of[product] <= spell.failed_tries { return spell.fault.steps() }
+      [test_peers.send(200, file_response("1", ""))]
+    },
+    server => {
+      var expected = Map<Text, Int>()
+      for at, spell in spells {
+        spell_end = Clock.monotonic() + 30s
+        while Clock.monotonic() < spell_end {
+          (product, start) = ("{at}-{expected.size}", Clock.monotonic())
+          file = some(server.fetch(:product, Selection { product, band: "t" })) catch _ { none }
+          expect (file is not none) == (spell.failed_tries < 3)
+          expect Clock.monotonic() - start <= 20s
+          expected[product] = min(spell.failed_tries + 1, 3)
+          _ = tasks.sleep(Duration.from_ms(spell.pause_ms))
+        }
+      }
+
+      expected
+    },
+  )
+
+  expect outcome.result == tries_of
 }
