@@ -16,6 +16,7 @@ None.
 10. With `--places N`, no limit that I get has more than N decimal places, cached or not.
 11. Rounding never lowers a low or raises a high, and never moves an end further than it has to.
 12. A pair that's too narrow to round refuses the whole request. It's never widened or left out.
+13. Earlier failures never cost a call its tries.
 
 ## Other rules
 - A tag, a product or a band is ASCII letters, digits, `.`, `_` and `-`, and begins with a letter or a digit. A unit is any word that has no `#` and doesn't have the form of a number, however large or long. So `1/min` and `m3` are units, and `1` isn't. Letter case matters in all of them, so `mV` and `MV` are two units.

@@ -37,7 +37,8 @@ pub const max_file_mib = 16
 pub type Server { api: web.Client }
 
 pub fn at(url: Url) -> Server {
-  retry = web.Retry { max_attempts: 3, time_limit: 20s }
+  // A budget would take tries from a call because earlier calls had failed.
+  retry = web.Retry { max_attempts: 3, time_limit: 20s, budget: false }
   Server { api: web.Client { site: web.site(url), timeout: time_per_try, retry } }
 }
 
