@@ -22,8 +22,9 @@ pub fn status_response(status: Int) -> Text {
   "HTTP/1.1 {status} Other\r\netag: e\r\ncontent-length: 0\r\nconnection: close\r\n\r\n"
 }
 
-// A call, as a scripted server hears it. `earlier` is the number of calls before it.
-pub data Heard { path: Text, earlier: Int }
+// A call, as a scripted server hears it. `earlier` is the number of calls before it, and
+// `connected_after` the number that had come when its connection was opened.
+pub data Heard { path: Text, earlier: Int, connected_after: Int }
 
 // Runs `program` against a limits server that takes `script`'s steps for each call. `dials` says
 // how the first attempts to connect go.
@@ -33,17 +34,18 @@ pub fn run_script<R: Owned>(
   dials: List<fake_net.ConnectOutcome> = [],
 ) -> test_peers.RunResult<R> {
   server = limits_server.at("http://limits:80")
-  var calls = 0
+  var calls = 0, connected_after = Map<Int, Int>()
   with_peers(
     1h,
     [test_peers.Server { port: 80, dials }],
     [],
-    (_, received) => {
+    (event, received) => {
+      if event.kind == :opened { connected_after[event.connection] = calls }
       request = test_peers.read_http_message(edit received) else return []
       expect request.starts_with("GET ") and request.contains("cache-control: no-cache")
       path = request.words().get(1) else panic("a request has a path")
       calls += 1
-      script(Heard { path, earlier: calls - 1 })
+      script(Heard { path, earlier: calls - 1, connected_after: connected_after[event.connection] })
     },
     () => program(server),
   )

@@ -257,3 +257,25 @@ test "a server that closes each connection without saying so fails no request" {
 
   expect printed == [Text(usual_answer)] + List.filled(25, as_cached(usual_answer))
 }
+
+test "the very next request goes to a server that has taken the old one's place" {
+  printed = console_answers(2, each(0s, 30s), call => {
+    is_new_server = call.connected_after >= calls_per_request
+    file =
+      usual_file(call.path).replace("160 200", if is_new_server { "160 170" } else { "160 200" })
+    [test_peers.send(1, kept_response("1", file))]
+  })
+
+  expect printed == [usual_answer, usual_answer.replace("160 200", "160 170")]
+}
+
+test "a server that has stopped listening isn't asked, though it would answer" {
+  printed = console_answers(2, 0s, call => [
+    Step { action: :set_listening(80, call.earlier + 1 < calls_per_request) },
+    test_peers.send(1, kept_response("1", usual_file(call.path))),
+  ])
+
+  expect printed[0] == usual_answer
+  expect printed[1].lines() is [error, "end"]
+    and error.starts_with("error: can't fetch the base layer:")
+}
