@@ -279,3 +279,20 @@ test "a server that has stopped listening isn't asked, though it would answer" {
   expect printed[1].lines() is [error, "end"]
     and error.starts_with("error: can't fetch the base layer:")
 }
+
+test "a response that's sent twice isn't taken for the next layer's file" {
+  printed = console_answers(20, 0s, call => {
+    file = if call.path == "/temperature/t.limits" {
+      "high: oven C 170\n"
+    } else {
+      usual_file(call.path)
+    }
+
+    response = kept_response("1", file)
+    if call.path != "/products/p.limits" { return [test_peers.send(100, response)] }
+    [test_peers.send(100, response), test_peers.send(50, response)]
+  })
+
+  answer = usual_answer.replace("160 200 product", "160 170 product/temperature")
+  expect printed == [answer] + List.filled(19, as_cached(answer))
+}
