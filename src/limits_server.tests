@@ -2,7 +2,7 @@ import client
 import fake_net
 import tasks
 import test_peers { Step }
-import ./helpers { file_response, files, run_script, status_response, with_server }
+import ./helpers { file_response, files, kept_response, run_script, status_response, with_server }
 
 with fake_net, Http = client.new_pool(quiet: true)
 
@@ -208,4 +208,52 @@ test "each call gets its three tries within 20 s, whatever earlier calls met" (s
   )
 
   expect outcome.result == tries_of
+}
+
+type Stray = nothing | same_response | other_response | start_of_response | not_http
+type StrayMs = Int where 0 <= it <= 100
+
+// After its response, the server sends `stray`. If it `is_replaced`, a new one then takes the
+// address, and the old one goes on answering on any connection that's open.
+data Exchange {
+  layer: Layer,
+  stray: Stray,
+  stray_ms: StrayMs,
+  is_replaced: Bool,
+  pause_ms: PauseMs,
+}
+
+type Exchanges = List<Exchange> where it.size <= 12
+
+test "each file is the response to its own call, from the server that's at the address" (
+  exchanges: Exchanges,
+) {
+  selection = Selection { product: "p", band: "t" }
+  outcome = run_script(
+    call => {
+      exchange = exchanges.get(call.earlier) else panic("no call needs a second try")
+      server = exchanges[..call.connected_after].count(earlier => earlier.is_replaced)
+      response = kept_response("call {call.earlier}", "server {server}")
+      stray: Str = match exchange.stray {
+        :nothing => return [test_peers.send(50, response)]
+        :same_response => response
+        :other_response => "HTTP/1.1 404 Not Found\r\ncontent-length: 0\r\n\r\n"
+        :start_of_response => response[..response.size - 1]
+        :not_http => "oven C 1 2\n"
+      }
+
+      [test_peers.send(50, response), test_peers.send(exchange.stray_ms, stray)]
+    },
+    server => {
+      var replacements = 0
+      for at, exchange in exchanges {
+        expect server.fetch(exchange.layer, selection)
+          == File { revision: "call {at}", contents: concat(["server {replacements}"]) }
+        if exchange.is_replaced { replacements += 1 }
+        _ = tasks.sleep(Duration.from_ms(exchange.pause_ms))
+      }
+    },
+  )
+
+  expect outcome.result is not none
 }
