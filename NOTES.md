@@ -17,6 +17,7 @@ None.
 11. Rounding never lowers a low or raises a high, and never moves an end further than it has to.
 12. A pair that's too narrow to round refuses the whole request. It's never widened or left out.
 13. Earlier failures never cost a call its tries.
+14. Each file comes from the server that's at the address when it's asked for, in the response to that very call.
 
 ## Other rules
 - A tag, a product or a band is ASCII letters, digits, `.`, `_` and `-`, and begins with a letter or a digit. A unit is any word that has no `#` and doesn't have the form of a number, however large or long. So `1/min` and `m3` are units, and `1` isn't. Letter case matters in all of them, so `mV` and `MV` are two units.

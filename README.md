@@ -26,7 +26,7 @@ It exits with 1 for a bad line, a conflict, a set with no limits or a pair that'
 
 Each line gets one answer on standard output, which is the limits or some `error:` lines, and then `end`. The third answer here begins `set cached`. It exits with 0 when the input ends, whatever the answers were.
 
-Every request downloads all three files at least twice, until two readings in a row agree in revision and content. So the cache saves reading and merging the lines, but never a check.
+Every request downloads all three files at least twice, until two readings in a row agree in revision and content. So the cache saves reading and merging the lines, but never a check. Each download opens a new connection, so it goes to the server that's at the address now.
 
 **If a station's controller holds few decimal places,** give it `--places N`, with N from 0 to 9:
 

@@ -39,7 +39,11 @@ pub type Server { api: web.Client }
 pub fn at(url: Url) -> Server {
   // A budget would take tries from a call because earlier calls had failed.
   retry = web.Retry { max_attempts: 3, time_limit: 20s, budget: false }
-  Server { api: web.Client { site: web.site(url), timeout: time_per_try, retry } }
+
+  // A kept connection may lead to a server that's been replaced, or bring an earlier call's
+  // response.
+  network = web.Network { reuse: :never }
+  Server { api: web.Client { site: web.site(url), timeout: time_per_try, retry, network } }
 }
 
 data File { revision: Text, contents: List<u8> }
