@@ -15,15 +15,18 @@ data StoredFile { revision: Int, contents: Text }
 
 shared type FileServer {
   files: Map<Text, StoredFile> = Map(),
-  calls: List<Text> = [],        // the paths that were asked for
+  calls: List<Text> = [],  // the paths that were asked for
   ages: Map<Int, Text> = Map(),  // the Age header to send, by the number of earlier calls
+  scripted: Map<Int, FakeResponse> = Map(),  // what to send in place of the file, likewise
 }
 
 FileServer is Peers {
   fn respond(edit self, request: PeerRequest) -> FakeResponse {
     path = request.route[1..].join("/")
     age = @ages.get(@calls.size)
+    scripted = @scripted.get(@calls.size)
     @calls.push(path)
+    if scripted is some(response) { return response }
 
     file = @files.get(path) else return FakeResponse { status: 404 }
     var response = FakeResponse { headers: [("etag", "r{file.revision}")], body: file.contents }
@@ -686,6 +689,72 @@ test "a console is refused a pair that's too narrow each time, and then goes on"
     expect run_command("--places 0", input: "q t\nq t\np t\n") == CommandResult {
       stdout: refusal.repeat(2)
         + merged_answer("limit oven C 151 219 base\nlimit feed bar 2 4 base\n"),
+    }
+  })
+}
+
+// ## Responses that say which part of a file they are
+
+const usual_product = "oven C 160 200\nfeed bar 2 3\n"
+const usual_limits = "limit oven C 160 200 product\nlimit feed bar 2 3 product\n"
+
+const partial_product =
+  "error: can't fetch the product layer: the response is only part of the file\n"
+
+fn product_response(body: Str, ranges: [Str]) -> FakeResponse {
+  var response = FakeResponse { headers: [("etag", "r1")], body }
+  for range in ranges { response.headers.push(("Content-Range", range)) }
+  response
+}
+
+test "a response that's only part of a file is refused, and isn't asked for again" {
+  response = each(
+    product_response("oven C 160 200\n", ["bytes 0-14/28"]),
+    product_response(usual_product, ["bytes 0-27/*"]),
+    product_response(usual_product, ["soon"]),
+    product_response(usual_product, ["bytes 0-27/28", "bytes 0-27/40"]),
+  )
+  with_plant(() => {
+    publish_layers(precise_base, usual_product)
+    for call in [1, 4] { Peers.scripted[call] = response }
+    expect run_command("p t") == CommandResult { exit_code: 3, stderr: partial_product }
+    expect Peers.calls == ["base.limits", "products/p.limits"]
+  })
+}
+
+test "a response whose range is the whole file counts" {
+  with_plant(() => {
+    publish_layers(precise_base, usual_product)
+    for call in [1, 4] {
+      Peers.scripted[call] = product_response(usual_product, ["bytes 0-27/28"])
+    }
+
+    expect run_command("p t") == CommandResult { stdout: merged_answer(usual_limits) }
+  })
+}
+
+test "a stored copy of part of a file is refused as a stored copy" {
+  var response = product_response("oven C 160 200\n", ["bytes 0-14/28"])
+  response.headers.push(("Age", "5"))
+  with_plant(() => {
+    publish_layers(precise_base, usual_product)
+    Peers.scripted[1] = response
+    expect run_command("p t") == CommandResult {
+      exit_code: 3,
+      stderr: "error: can't fetch the product layer: the response is a proxy's stored copy\n",
+    }
+  })
+}
+
+test "part of a file fails a request even if its set is cached, and the set stays cached" {
+  with_plant(() => {
+    publish_layers(precise_base, usual_product)
+
+    // This is the second request's second call for the product.
+    Peers.scripted[10] = product_response(usual_product, ["bytes 0-27/40"])
+    answer = merged_answer(usual_limits)
+    expect run_command("", input: "p t\n".repeat(3)) == CommandResult {
+      stdout: answer + partial_product + "end\n" + answer.replace("set merged", "set cached"),
     }
   })
 }
