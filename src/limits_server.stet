@@ -68,6 +68,20 @@ spec fn says_stored(sent: web.SendResult) -> Bool {
   sent is :response(response) and admits_age(response)
 }
 
+// Whether it has a Content-Range, before or after its body, other than that of a whole file.
+spec fn admits_part(response: web.Response) -> Bool {
+  size = response.body.size
+  any field in response.headers.raw() + response.trailers.raw() {
+    field.0.equals_no_case_ascii("content-range")
+      and field.1 != "bytes 0-" + signed_decimal(size - 1) + "/" + signed_decimal(size)
+  }
+}
+
+spec fn says_partial(sent: web.SendResult) -> Bool {
+  opaque
+  sent is :response(response) and admits_part(response)
+}
+
 // This never asks for a 304. Many servers make a revision from a file's size and its time in whole
 // seconds, so only the content shows for certain that the file is the same.
 fn Server.fetch(self, layer: Layer, selection: Selection) -> File fails Unavailable {
@@ -83,12 +97,13 @@ fn Server.fetch(self, layer: Layer, selection: Selection) -> File fails Unavaila
   }
 
   // A file is taken exactly when the response is a 200 with a marked end and a revision, and
-  // isn't a stored copy.
+  // doesn't say that it's a stored copy or a part of the file.
   claim succeeds
     == (last web.Client.send returned :response(response)
       and response.status == 200
       and not response.maybe_truncated
       and not admits_age(response)
+      and not admits_part(response)
       and stated_revision(response) is not none)
 
   claim if succeeds {
@@ -133,7 +148,7 @@ fn revision_of(response: web.Response) -> Text? {
 
 fn Server.fetch_all(self, selection: Selection) -> Snapshot fails Unavailable {
   claim if succeeds {
-    every web.Client.send returned sent { not says_stored(sent) }
+    every web.Client.send returned sent { not says_stored(sent) and not says_partial(sent) }
   }
 
   claim if succeeds {
@@ -206,9 +221,9 @@ pub fn Server.current(self, selection: Selection) -> Snapshot fails Unavailable 
     readings.size >= 2 and readings[readings.size - 2].result == result
   }
 
-  // Nothing comes of a request in which any response said that it was a stored copy.
+  // Nothing comes of a request in which any response said that it was a stored copy, or a part.
   claim if succeeds {
-    every web.Client.send returned sent { not says_stored(sent) }
+    every web.Client.send returned sent { not says_stored(sent) and not says_partial(sent) }
   }
 
   // A file that couldn't be fetched ends the request.
