@@ -18,6 +18,7 @@ None.
 12. A pair that's too narrow to round refuses the whole request. It's never widened or left out.
 13. Earlier failures never cost a call its tries.
 14. Each file comes from the server that's at the address when it's asked for, in the response to that very call.
+15. I never get limits from a response whose `Content-Range` says that it's only part of a file.
 
 ## Other rules
 - A tag, a product or a band is ASCII letters, digits, `.`, `_` and `-`, and begins with a letter or a digit. A unit is any word that has no `#` and doesn't have the form of a number, however large or long. So `1/min` and `m3` are units, and `1` isn't. Letter case matters in all of them, so `mV` and `MV` are two units.
@@ -39,6 +40,7 @@ None.
 - A refusal names the first bad line, or if there's none, every conflict. The lines that can't be applied come first, by layer from the base up and then by line. The rest come in the order of their tags, and a tag's spelling comes before its other conflicts.
 - Limits are printed in the order that their tags first appear, from the base up. Control characters from the server are replaced.
 - A file counts only with status 200 and a length or chunks. Redirects aren't followed.
+- A `Content-Range` counts as a trailer too, and its value has to match to the letter, so an empty file's could only be `bytes 0--1/0`. It's looked at last: a response that has another fault gets that error, and one whose body breaks off is a lost call, which is retried.
 - A revision is the response's `ETag`, or else its `Last-Modified`. If it changes and the content doesn't, the cached set is served, under the new revision.
 - A check that's made in the same request is recent enough, however slow the request.
 - A response is a proxy's stored copy if any of its `Age` headers is other than exactly `0`, even an empty or unreadable one. Whatever its status, it isn't retried, and the request fails, cached set or not. The HTTP client hides the headers of a redirect whose body breaks off, so that counts as a lost call.

@@ -20,6 +20,7 @@ pub type FetchProblem =
   | too_large
   | no_length
   | no_revision
+  | partial
 
 pub data Unavailable { layer: Layer, problem: FetchProblem }
 
@@ -135,7 +136,16 @@ fn Server.fetch(self, layer: Layer, selection: Selection) -> File fails Unavaila
 
   if response.maybe_truncated { fail Unavailable { layer, problem: :no_length } }
   revision = revision_of(response) else fail Unavailable { layer, problem: :no_revision }
+  if is_partial(response) { fail Unavailable { layer, problem: :partial } }
   File { revision, contents: response.body }
+}
+
+fn is_partial(response: web.Response) -> Bool {
+  claim result == admits_part(response)
+
+  whole = "bytes 0-{response.body.size - 1}/{response.body.size}"
+  fields = response.headers.raw() + response.trailers.raw()
+  fields.any(((name, value)) => name.equals_no_case_ascii("content-range") and value != whole)
 }
 
 fn revision_of(response: web.Response) -> Text? {

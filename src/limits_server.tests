@@ -94,6 +94,68 @@ test "a file in chunks only counts once its last chunk has come" {
     is :unavailable(Unavailable { layer: :product, problem: :no_response(_) })
 }
 
+// A 200 for a file of four bytes, in chunks.
+fn chunked_response(headers: Str, trailers: Str) -> Text {
+  "HTTP/1.1 200 OK\r\netag: 1\r\ntransfer-encoding: chunked\r\n{headers}\r\n4\r\n# a\n\r\n0\r\n{trailers}\r\n"
+}
+
+test "only a whole file's exact Content-Range counts, as a header or a trailer" {
+  (field, is_whole) = each(
+    ("content-range: bytes 0-3/4", true),
+    ("CONTENT-RANGE:  bytes 0-3/4 \r\nContent-Range: bytes 0-3/4", true),
+    ("x-content-range: soon", true),
+    ("Content-Range: bytes 0-3/5", false),
+    ("Content-Range: bytes 0-4/4", false),
+    ("Content-Range: bytes 1-3/4", false),
+    ("Content-Range: bytes 0-4/5", false),
+    ("Content-Range: bytes 0-3/04", false),
+    ("Content-Range: Bytes 0-3/4", false),
+    ("Content-Range: bytes 0-3/4, bytes 0-3/4", false),
+    ("Content-Range: soon\r\nContent-Range: bytes 0-3/4", false),
+    ("Content-Range:", false),
+  )
+  outcome = with_product_response(
+    each(chunked_response("{field}\r\n", ""), chunked_response("", "{field}\r\n"))
+  )
+  expect if is_whole { outcome is :fetched(_) } else { outcome == product_is_unavailable(:partial) }
+}
+
+test "a Content-Range that isn't UTF-8 marks a part too" {
+  head = concat(["content-range: ", [0xff], "\r\n"])
+  expect is_partial(web.Response { status: 200, headers: web.Headers { head } })
+}
+
+test "an empty file's range is held to the same form" {
+  (range, is_whole) = each(("bytes 0--1/0", true), ("bytes 0-0/0", false), ("bytes */0", false))
+  headers = web.Headers.of([("content-range", range)])
+  expect is_partial(web.Response { status: 200, headers }) == not is_whole
+}
+
+test "a part that's refused for something else gets that reason" {
+  (status, rest, problem): (Int, Str, FetchProblem) = each(
+    (206, "etag: 1\r\ncontent-length: 2\r\n\r\n#\n", :status(206)),
+    (200, "etag: 1\r\n\r\n#\n", :no_length),
+    (200, "content-length: 2\r\n\r\n#\n", :no_revision),
+    (200, "etag: 1\r\ncontent-length: 99999999\r\n\r\n", :too_large),
+  )
+  expect with_product_response("HTTP/1.1 {status} X\r\ncontent-range: bytes 0-1/9\r\n{rest}")
+    == product_is_unavailable(problem)
+}
+
+test "a part whose body breaks off is a lost call" {
+  cut = file_response("1", "#\n")
+    .replace("etag:", "content-range: bytes 0-1/9\r\netag:")
+    .trim_suffix("\n")
+  var requests = 0
+  outcome = fetch_from((_, _) => {
+    requests += 1
+    cut
+  })
+
+  expect outcome is :unavailable(Unavailable { layer: :base, problem: :no_response(_) })
+    and requests == 3
+}
+
 test "a busy server is asked three times at most" {
   var requests = 0
   outcome = fetch_from((_, _) => {

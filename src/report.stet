@@ -181,6 +181,7 @@ pub fn unavailable(failure: Unavailable) -> Text {
     :too_large => "the file is larger than {limits_server.max_file_mib} MiB"
     :no_length => "the response has no length, so it may have been cut short"
     :no_revision => "the response has no ETag or Last-Modified to give its revision"
+    :partial => "the response is only part of the file"
   }
 
   "can't fetch the {failure.layer} layer: {reason}"
