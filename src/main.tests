@@ -759,6 +759,84 @@ test "part of a file fails a request even if its set is cached, and the set stay
   })
 }
 
+// ## Revisions that change while the files are being read
+
+// Scripts the usual files for the next 24 calls, which are counted from 1.
+fn script_revisions(etag: fn(Int) -> Str) {
+  for earlier in 0..24 {
+    body = [precise_base, usual_product, ""][earlier % 3]
+    Peers.scripted[earlier] = FakeResponse {
+      headers: [("etag", `"` + etag(earlier + 1) + `"`)],
+      body,
+    }
+  }
+}
+
+fn etag_in_turn(call: Int) -> Str {
+  if call % 2 == 1 { "a" } else { "b" }
+}
+
+const other_product = "oven C 160 170\nfeed bar 2 3\n"
+
+const answer_in_turn = """
+  set merged
+  revision base "b"
+  revision product "a"
+  revision temperature "b"
+  limit oven C 160 200 product
+  limit feed bar 2 3 product
+  end
+
+  """
+
+fn kept_changing(layer: Str) -> CommandResult {
+  CommandResult {
+    exit_code: 3,
+    stderr: "error: the {layer} layer kept changing while it was being read, so ask again\n",
+  }
+}
+
+test "a console is served by two servers that give the same files different ETags" {
+  with_plant(() => {
+    script_revisions(etag_in_turn)
+    console = start_command("")
+    expect ask(console, "p t") == answer_in_turn and Peers.calls.size == 12
+    expect ask(console, "p t") == answer_in_turn.replace("set merged", "set cached")
+  })
+}
+
+test "a single request is served by two servers that give the same files different ETags" {
+  with_plant(() => {
+    script_revisions(etag_in_turn)
+    expect run_command("p t") == CommandResult { stdout: answer_in_turn }
+  })
+}
+
+test "two servers that have different files give no limits" {
+  with_plant(() => {
+    script_revisions(_ => "a")
+    for call in [4, 10] { Peers.scripted[call] = product_response(other_product, []) }
+    expect run_command("p t") == kept_changing("product") and Peers.calls.size == 12
+  })
+}
+
+test "a content that differs in the first reading alone counts, if the revisions never settle" {
+  with_plant(() => {
+    script_revisions(etag_in_turn)
+    Peers.scripted[1].body = other_product
+    expect run_command("p t") == kept_changing("base")
+  })
+}
+
+test "a new revision of the same content leads to another reading" {
+  with_plant(() => {
+    script_revisions(call => if call > 1 and call % 3 == 1 { "b" } else { "a" })
+    expect run_command("p t")
+      == CommandResult { stdout: answer_in_turn.replace(`temperature "b"`, `temperature "a"`) }
+    expect Peers.calls.size == 9
+  })
+}
+
 // ## A model of the spec
 // There are few tags, units and numbers, so that the layers often overlap and conflict, and a file
 // often goes back to what it was before.
