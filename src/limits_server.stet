@@ -246,6 +246,14 @@ pub fn Server.current(self, selection: Selection) -> Snapshot fails Unavailable 
     readings.size == 4 and every at in 1..4 { readings[at - 1].result != readings[at].result }
   }
 
+  // It never says that the files kept changing if none of them changed.
+  claim if fails KeepsChanging(_) {
+    readings = Server.fetch_all.calls
+    any at in 1..readings.size {
+      readings[at].result?.contents != readings[0].result?.contents
+    }
+  }
+
   var previous = @fetch_all(selection), readings = 1
   loop {
     latest = @fetch_all(selection)
