@@ -8,7 +8,7 @@ None.
 2. I never get stale limits. A set, cached or not, is served only after all three layers' revisions were checked in that same request, and a cached one only if all three content hashes still match.
 3. I never get a pair whose low is above its high, whichever layers the ends came from, rounded or not. The refusal names every line behind each end.
 4. A limit line is a tag, a declared unit and two decimal numbers. A `shift:` line has the same after its keyword, and a `low:` or `high:` line has one number. Anything else is refused, and never skipped or guessed at.
-5. If a layer is missing, cut short or changing, I get an error, and not limits from the other layers or from earlier. The one cut that can't be seen is one that leaves only whole lines.
+5. If a layer is missing or cut short, or its content keeps changing, I get an error, and not limits from the other layers or from earlier. The one cut that can't be seen is one that leaves only whole lines.
 6. I never get limits from a response that says it's a stored copy.
 7. I never get a set that's empty, or that has two tags which differ only in letter case.
 8. No limit is ever read as units.
@@ -45,5 +45,6 @@ None.
 - A check that's made in the same request is recent enough, however slow the request.
 - A response is a proxy's stored copy if any of its `Age` headers is other than exactly `0`, even an empty or unreadable one. Whatever its status, it isn't retried, and the request fails, cached set or not. The HTTP client hides the headers of a redirect whose body breaks off, so that counts as a lost call.
 - A file gets 5 s, from connecting to its last byte, so one of 16 MiB needs 3.4 MB/s. If the last try runs out of time, the error says that the file didn't arrive within 5 s.
-- A call that's lost, runs out of time or finds the server busy is tried up to three times, within 20 s. If four readings have no two in a row that agree, the request fails.
+- A call that's lost, runs out of time or finds the server busy is tried up to three times, within 20 s.
+- If a request fails because the files kept changing, the error names the first layer whose revision or content differed between the last two readings. That needn't be the one whose content changed.
 - The cache holds up to 64 sets, from up to 64 MiB of files, and drops the one that was used longest ago. It ends with the process.

@@ -28,6 +28,8 @@ Each line gets one answer on standard output, which is the limits or some `error
 
 Every request downloads all three files at least twice, until two readings in a row agree in revision and content. So the cache saves reading and merging the lines, but never a check. Each download opens a new connection, so it goes to the server that's at the address now.
 
+If four readings have no two in a row that agree, the request fails, unless all four have the same contents, as when two servers behind one address give the same files different `ETag`s. It then goes on with those contents, under the fourth reading's revisions.
+
 **If a station's controller holds few decimal places,** give it `--places N`, with N from 0 to 9:
 
     limits --places N PRODUCT BAND
@@ -79,7 +81,7 @@ If a response has a `Content-Range`, each one has to be exactly `bytes 0-M/N`, w
 The proofs cover which limits an answer has, and that each gets a line. **What that line says is only tested, including its numbers.** So is the HTTP exchange itself, since the proofs start from the responses that it hands over. They also don't rule out a crash, such as running out of memory.
 
 Proved:
-- **Fetching.** Every request downloads all three files until it gets the same revisions and contents twice in a row, and uses those. Each file and its revision come from one 200 response for that layer, which marked where the file ends. No limits are served if a response had an `Age` other than 0, or a `Content-Range` other than a whole file's. Fetching fails only if a file can't be fetched, or if the files are still changing at the fourth download.
+- **Fetching.** Every request downloads all three files until it gets the same revisions and contents twice in a row, or the same contents all four times, and uses the last download. Each file and its revision come from one 200 response for that layer, which marked where the file ends. No limits are served if a response had an `Age` other than 0, or a `Content-Range` other than a whole file's. Fetching fails only if a file can't be fetched, or if four downloads have no two in a row that agree, and don't all have the same contents.
 - **Reading.** Each layer has just what the lines of its own file say, and only blank lines and comments are skipped. A limit line is accepted exactly when it's a tag, a declared unit and two decimal numbers that fit. So are the fields after `shift:`, and with one number, those after `low:` or `high:`. No valid line is ever read as units. Reading fails exactly when the units aren't properly declared, a line is bad or has no ending, or a tag has two lines in one file. The refusal is for the first such line.
 - **Merging.** A set has exactly the tags that have a limit line. Each end is the value from the most specific layer that sets it, plus the shifts above that layer, and its source is just those layers. A `low:`, `high:` or `shift:` line never moves an end that it leaves alone.
 - **Conflicts.** A merge is refused exactly when the set would be empty, a low is above its high, two tags differ only in letter case, the layers give a tag different units, or a line has no limit below it or shifts one out of range. The refusal has every conflict and no other, each with the lines that clash. For a low above its high, those are all the lines behind each end.

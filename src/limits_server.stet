@@ -24,7 +24,7 @@ pub type FetchProblem =
 
 pub data Unavailable { layer: Layer, problem: FetchProblem }
 
-// `layer` differed between the last two readings.
+// Some file's content changed, and `layer` differed between the last two readings.
 pub data KeepsChanging { layer: Layer }
 
 const max_readings = 4
@@ -218,17 +218,21 @@ fn changed_layer(before: Snapshot, after: Snapshot) -> Layer? {
 
 // One reading isn't enough: the base could be revised while the other files are being fetched, and
 // the set would then be stale already, or a mix that was never on the server. So this reads the
-// layers until two readings in a row agree.
+// layers until two readings in a row agree. Two servers that take calls in turn may never agree on
+// the revisions, so it's also enough that every reading, up to the last, has the same contents.
 pub fn Server.current(self, selection: Selection) -> Snapshot fails Unavailable | KeepsChanging {
   claim if succeeds {
     last Server.fetch_all(_, asked) returned latest and asked == selection and latest == result
   }
 
-  // The reading before it was of the same files, and found the same revisions and contents.
+  // The reading before it was of the same files, and found the same revisions and contents. Or
+  // else there were four, which all found the same contents.
   claim before Server.fetch_all(_, asked) { asked == selection }
   claim if succeeds {
     readings = Server.fetch_all.calls
-    readings.size >= 2 and readings[readings.size - 2].result == result
+    (readings.size >= 2 and readings[readings.size - 2].result == result)
+      or (readings.size == 4
+        and every at in 0..4 { readings[at].result?.contents == result.contents })
   }
 
   // Nothing comes of a request in which any response said that it was a stored copy, or a part.
@@ -254,12 +258,17 @@ pub fn Server.current(self, selection: Selection) -> Snapshot fails Unavailable 
     }
   }
 
-  var previous = @fetch_all(selection), readings = 1
+  var previous = @fetch_all(selection), readings = 1, has_content_changed = false
   loop {
     latest = @fetch_all(selection)
     readings += 1
     layer = changed_layer(previous, latest) else return latest
-    if readings == max_readings { fail KeepsChanging { layer } }
+    if latest.contents != previous.contents { has_content_changed = true }
+    if readings == max_readings {
+      if has_content_changed { fail KeepsChanging { layer } }
+      return latest
+    }
+
     previous = latest
   }
 }

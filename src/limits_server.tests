@@ -189,7 +189,7 @@ test "layers that are revised together are never mixed with older ones" {
   })
 }
 
-test "a layer whose revision or content never settles is an error" {
+test "a layer whose content never settles is an error" {
   (layer, folder) =
     each((Layer.base, "/base"), (Layer.product, "/products"), (Layer.temperature, "/temperature"))
   changes_revision = each(true, false)
@@ -197,10 +197,27 @@ test "a layer whose revision or content never settles is an error" {
   outcome = fetch_from((earlier, path) => {
     requests += 1
     version = if path.starts_with(folder) { "{earlier}" } else { "1" }
-    if changes_revision { file_response(version, "") } else { file_response("1", version) }
+    file_response(if changes_revision { version } else { "1" }, version)
   })
 
   expect outcome == :keeps_changing(layer) and requests == 12
+}
+
+test "revisions that never settle are an error exactly when some reading has another content" {
+  odd_call = each(0..=12)  // The last of these is never made.
+  var requests = 0
+  outcome = fetch_from((earlier, _) => {
+    requests += 1
+    file_response("{earlier}", if earlier == odd_call { "odd" } else { "same" })
+  })
+
+  fourth = Snapshot {
+    revisions: PerLayer { base: "9", product: "10", temperature: "11" },
+    contents: files("same", "same", "same"),
+  }
+
+  expect outcome == if odd_call < 12 { :keeps_changing(:base) } else { :fetched(fourth) }
+  expect requests == 12
 }
 
 test "the first reading isn't used if the second one fails" {

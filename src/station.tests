@@ -94,14 +94,22 @@ test "a cached set isn't served if any check fails" {
   expect printed[2].starts_with("set cached\n")
 }
 
-test "a cached set isn't served while a layer's revision keeps changing" {
+test "a cached set isn't served while a layer keeps changing, unless it's only the revision" {
+  changes_content = each(true, false)
   printed = answers(["widget hot", "widget hot"], (earlier, path) => {
-    is_changing = earlier >= calls_per_request and path == "/temperature/hot.limits"
-    file_at(path, revision: if is_changing { "r{earlier}" } else { "1" })
+    if earlier < calls_per_request or path != "/temperature/hot.limits" { return file_at(path) }
+
+    // The fourth reading has the cached content either way.
+    high = if changes_content and earlier % 2 == 0 { 3 } else { 2 }
+    file_at(path, revision: "r{earlier}", high)
   })
 
   expect printed[1]
-    == "error: the temperature layer kept changing while it was being read, so ask again\nend\n"
+    == if changes_content {
+      "error: the temperature layer kept changing while it was being read, so ask again\nend\n"
+    } else {
+      as_cached(printed[0]).replace("revision temperature 1", "revision temperature r17")
+    }
 }
 
 test "a cached set isn't served if a file may be cut short, or has no revision" {
