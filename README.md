@@ -91,7 +91,7 @@ Proved:
 
 Only tested:
 - **What a printed line says:** a limit's tag, unit, numbers and sources, that a rounded number is written with no more than N places, and an error's reason, layers and line numbers. Whole sessions are compared, to the letter, with a model that has no cache, with and without `--places`. So is every stack of three lines for a tag, from a few dozen of all kinds.
-- **The HTTP exchange:** that each layer is asked for at the right path below `LIMITS_URL`, that no `Age` header is lost on the way, that a download which breaks off is noticed, which calls are retried, and the 5 s and 16 MiB that a file gets. The tests also change a layer, or fail a call, partway through a request.
+- **The HTTP exchange:** that each layer is asked for at the right path below `LIMITS_URL`, that each file is the response to that very call, from the server that's at the address then, that no `Age` or `Content-Range` header is lost on the way, that a download which breaks off is noticed, which calls are retried, that each gets its three tries whatever earlier calls met, and the 5 s and 16 MiB that a file gets. The tests also change a layer, fail a call, replace the server or send stray bytes, partway through a request.
 - **Exit codes.** A single request is proved to choose 0 exactly when it printed an answer, 1 when it was refused, and 3 when the files couldn't be had. That the process exits with that code is only tested, as are codes 2 and 4.
 - Reading the command line, including which values `--places` takes, and that every line of input is answered.
 - The order of the limits and of the conflicts, that no conflict is listed twice, and which of two spellings in one file counts as the first.
