@@ -75,13 +75,13 @@ These lines never add a tag, so **a tag that a band changes has to be in the bas
 
 The server has to send each file with an `ETag` or a `Last-Modified`, which is its revision. Publish a file by renaming it into place, since one that's only partly saved looks whole if it's empty or stops at a line's end.
 
-If a response has a `Content-Range`, each one has to be exactly `bytes 0-M/N`, where N is the number of bytes in its body and M is N minus 1. Any other value fails the request, cached set or not, and isn't retried. But **a `Content-Length` that's too short, and ends at a line's end, can't be told from a whole file,** so the limits after it are lost. NOTES.md has the finer rules.
+If a file comes with a `Content-Range`, each one has to be exactly `bytes 0-M/N`, where N is the number of bytes in its body and M is N minus 1. Any other value fails the request, cached set or not, and isn't retried. But **a `Content-Length` that's too short, and ends at a line's end, can't be told from a whole file,** so the limits after it are lost. NOTES.md has the finer rules.
 
 ## What's proved, and what's tested
 The proofs cover which limits an answer has, and that each gets a line. **What that line says is only tested, including its numbers.** So is the HTTP exchange itself, since the proofs start from the responses that it hands over. They also don't rule out a crash, such as running out of memory.
 
 Proved:
-- **Fetching.** Every request downloads all three files until it gets the same revisions and contents twice in a row, or the same contents all four times, and uses the last download. Each file and its revision come from one 200 response for that layer, which marked where the file ends. No limits are served if a response had an `Age` other than 0, or a `Content-Range` other than a whole file's. Fetching fails only if a file can't be fetched, or if four downloads have no two in a row that agree, and don't all have the same contents.
+- **Fetching.** Every request downloads all three files until it gets the same revisions and contents twice in a row, or the same contents all four times, and uses the last download. Each file and its revision come from one 200 response for that layer, which marked where the file ends. No limits are served if a response had an `Age` other than 0, or if any of the request's files came with a `Content-Range` other than a whole file's. Fetching fails only if a file can't be fetched, or if four downloads have no two in a row that agree, and don't all have the same contents.
 - **Reading.** Each layer has just what the lines of its own file say, and only blank lines and comments are skipped. A limit line is accepted exactly when it's a tag, a declared unit and two decimal numbers that fit. So are the fields after `shift:`, and with one number, those after `low:` or `high:`. No valid line is ever read as units. Reading fails exactly when the units aren't properly declared, a line is bad or has no ending, or a tag has two lines in one file. The refusal is for the first such line.
 - **Merging.** A set has exactly the tags that have a limit line. Each end is the value from the most specific layer that sets it, plus the shifts above that layer, and its source is just those layers. A `low:`, `high:` or `shift:` line never moves an end that it leaves alone.
 - **Conflicts.** A merge is refused exactly when the set would be empty, a low is above its high, two tags differ only in letter case, the layers give a tag different units, or a line has no limit below it or shifts one out of range. The refusal has every conflict and no other, each with the lines that clash. For a low above its high, those are all the lines behind each end.
