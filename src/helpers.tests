@@ -8,18 +8,34 @@ pub fn files(base: [u8], product: [u8] = [], temperature: [u8] = []) -> PerLayer
   PerLayer { base: copy base, product: copy product, temperature: copy temperature }
 }
 
-// A whole HTTP response that holds a layer's file.
-pub fn file_response(revision: Str, contents: Str) -> Text {
-  "HTTP/1.1 200 OK\r\netag: {revision}\r\ncontent-length: {contents.size}\r\nconnection: close\r\n\r\n{contents}"
-}
+// How a response marks the end of its body. A `stated_length` needn't be the true one.
+pub type Framing = length | stated_length(Int) | chunks(trailers: List<Text>) | unmarked
 
-// The same, from a server that doesn't say that it will close the connection.
-pub fn kept_response(revision: Str, contents: Str) -> Text {
-  file_response(revision, contents).replace("connection: close\r\n", "")
-}
+// A response, as the server sends it. Each header or trailer is a line such as "Age: 7". With
+// `keep_alive`, the server doesn't say that it will close the connection.
+pub fn http_response(
+  body: Str = "",
+  status: Int = 200,
+  etag: Str? = "1",
+  headers: [Text] = [],
+  framing: Framing = :length,
+  keep_alive: Bool = false,
+) -> Text {
+  var head = "HTTP/1.1 {status} {if status == 200 { "OK" } else { "Other" }}\r\n"
+  for header in headers { head.add("{header}\r\n") }
+  if etag is some(revision) { head.add("etag: {revision}\r\n") }
+  if not keep_alive { head.add("connection: close\r\n") }
 
-pub fn status_response(status: Int) -> Text {
-  "HTTP/1.1 {status} Other\r\netag: e\r\ncontent-length: 0\r\nconnection: close\r\n\r\n"
+  match framing {
+    :length => "{head}content-length: {body.size}\r\n\r\n{body}"
+    :stated_length(size) => "{head}content-length: {size}\r\n\r\n{body}"
+    :unmarked => "{head}\r\n{body}"
+    :chunks(trailers) => {
+      chunk = if body.is_empty() { "" } else { "{body.size.hex(1)}\r\n{body}\r\n" }
+      fields = trailers.map(trailer => "{trailer}\r\n").join("")
+      "{head}transfer-encoding: chunked\r\n\r\n{chunk}0\r\n{fields}\r\n"
+    }
+  }
 }
 
 // A call, as a scripted server hears it. `earlier` is the number of calls before it, and

@@ -2,7 +2,7 @@ import client
 import fake_net
 import tasks
 import test_peers { Step }
-import ./helpers { file_response, files, kept_response, run_script, status_response, with_server }
+import ./helpers { Framing, files, http_response, run_script, with_server }
 
 with fake_net, Http = client.new_pool(quiet: true)
 
@@ -21,17 +21,13 @@ fn fetch_from(respond: fn(Int, Str) -> Text) -> Outcome {
 
 // The outcome when only the product's file gets this response.
 fn with_product_response(response: Str) -> Outcome {
-  fetch_from((_, path) => if path.starts_with("/products/") {
-    response
-  } else {
-    file_response("1", "")
-  })
+  fetch_from((_, path) => if path.starts_with("/products/") { response } else { http_response() })
 }
 
 // Each file's contents are the path that the server was asked for.
 fn fetch_paths(selection: Selection) -> PerLayer<List<u8>> {
   with_server(
-    (_, path) => file_response("1", path),
+    (_, path) => http_response(path),
     server => {
       server.current(selection).contents catch _ { panic("every path has a file") }
     },
@@ -43,7 +39,7 @@ fn product_is_unavailable(problem: FetchProblem) -> Outcome {
 }
 
 test "each layer comes from its own file, with its revision" {
-  expect fetch_from((_, path) => file_response("v{path.size}", path)) == :fetched(Snapshot {
+  expect fetch_from((_, path) => http_response(path, etag: "v{path.size}")) == :fetched(Snapshot {
     revisions: PerLayer { base: "v12", product: "v23", temperature: "v23" },
     contents: files("/base.limits", "/products/widget.limits", "/temperature/hot.limits"),
   })
@@ -58,64 +54,61 @@ test "a name goes into its path as it's written" {
 }
 
 test "Last-Modified is the revision only if there's no ETag" {
-  head = "HTTP/1.1 200 OK\r\nconnection: close\r\ncontent-length: 0\r\n"
-  expect with_product_response("{head}Last-Modified: Monday\r\nETag: W/\"7\"\r\n\r\n")
-      is :fetched(both)
-    and both.revisions.product == "W/\"7\""
-  expect with_product_response("{head}Last-Modified: Monday\r\nETag:\r\n\r\n") is :fetched(dated)
+  both = http_response(etag: none, headers: ["Last-Modified: Monday", `ETag: W/"7"`])
+  expect with_product_response(both) is :fetched(tagged) and tagged.revisions.product == `W/"7"`
+
+  blank_etag = http_response(etag: none, headers: ["Last-Modified: Monday", "ETag:"])
+  expect with_product_response(blank_etag) is :fetched(dated)
     and dated.revisions.product == "Monday"
-  expect with_product_response("{head}\r\n") == product_is_unavailable(:no_revision)
+  expect with_product_response(http_response(etag: none)) == product_is_unavailable(:no_revision)
 }
 
 test "no status but 200 counts as a file, even an empty one" {
   status: u16 = each(204, 206, 302, 304, 403, 404, 500, 503)
-  expect with_product_response(status_response(status)) == product_is_unavailable(:status(status))
+  expect with_product_response(http_response(status: status))
+    == product_is_unavailable(:status(status))
 }
 
 test "a file that was cut short, or may have been, is refused" {
-  whole = file_response("1", "oven C 1 200")
+  whole = http_response("oven C 1 200")
   expect with_product_response(whole[..whole.size - 1])
     is :unavailable(Unavailable { layer: :product, problem: :no_response(_) })
-  expect with_product_response("HTTP/1.1 200 OK\r\netag: 1\r\n\r\noven C 1 20")
+  expect with_product_response(http_response("oven C 1 20", framing: :unmarked, keep_alive: true))
     == product_is_unavailable(:no_length)
 }
 
 test "a redirect isn't followed" {
-  redirect =
-    "HTTP/1.1 302 Found\r\nlocation: /base.limits\r\ncontent-length: 0\r\nconnection: close\r\n\r\n"
+  redirect = http_response(status: 302, etag: none, headers: ["location: /base.limits"])
   expect with_product_response(redirect) == product_is_unavailable(:status(302))
 }
 
 test "a file in chunks only counts once its last chunk has come" {
-  start = "HTTP/1.1 200 OK\r\netag: 1\r\ntransfer-encoding: chunked\r\nconnection: close\r\n\r\n4\r\n# a\n\r\n"
-  expect with_product_response("{start}0\r\n\r\n") is :fetched(snapshot)
-    and snapshot.contents.product == "# a\n"
-  expect with_product_response(start)
+  whole = http_response("# a\n", framing: :chunks([]))
+  expect with_product_response(whole) is :fetched(snapshot) and snapshot.contents.product == "# a\n"
+  expect with_product_response(whole.trim_suffix("0\r\n\r\n"))
     is :unavailable(Unavailable { layer: :product, problem: :no_response(_) })
 }
 
-// A 200 for a file of four bytes, in chunks.
-fn chunked_response(headers: Str, trailers: Str) -> Text {
-  "HTTP/1.1 200 OK\r\netag: 1\r\ntransfer-encoding: chunked\r\n{headers}\r\n4\r\n# a\n\r\n0\r\n{trailers}\r\n"
-}
-
 test "only a whole file's exact Content-Range counts, as a header or a trailer" {
-  (field, is_whole) = each(
-    ("content-range: bytes 0-3/4", true),
-    ("CONTENT-RANGE:  bytes 0-3/4 \r\nContent-Range: bytes 0-3/4", true),
-    ("x-content-range: soon", true),
-    ("Content-Range: bytes 0-3/5", false),
-    ("Content-Range: bytes 0-4/4", false),
-    ("Content-Range: bytes 1-3/4", false),
-    ("Content-Range: bytes 0-4/5", false),
-    ("Content-Range: bytes 0-3/04", false),
-    ("Content-Range: Bytes 0-3/4", false),
-    ("Content-Range: bytes 0-3/4, bytes 0-3/4", false),
-    ("Content-Range: soon\r\nContent-Range: bytes 0-3/4", false),
-    ("Content-Range:", false),
+  (fields, is_whole): (List<Text>, Bool) = each(
+    (["content-range: bytes 0-3/4"], true),
+    (["CONTENT-RANGE:  bytes 0-3/4 ", "Content-Range: bytes 0-3/4"], true),
+    (["x-content-range: soon"], true),
+    (["Content-Range: bytes 0-3/5"], false),
+    (["Content-Range: bytes 0-4/4"], false),
+    (["Content-Range: bytes 1-3/4"], false),
+    (["Content-Range: bytes 0-4/5"], false),
+    (["Content-Range: bytes 0-3/04"], false),
+    (["Content-Range: Bytes 0-3/4"], false),
+    (["Content-Range: bytes 0-3/4, bytes 0-3/4"], false),
+    (["Content-Range: soon", "Content-Range: bytes 0-3/4"], false),
+    (["Content-Range:"], false),
   )
   outcome = with_product_response(
-    each(chunked_response("{field}\r\n", ""), chunked_response("", "{field}\r\n"))
+    each(
+      http_response("# a\n", headers: fields, framing: :chunks([]), keep_alive: true),
+      http_response("# a\n", framing: :chunks(trailers: fields), keep_alive: true),
+    )
   )
   expect if is_whole { outcome is :fetched(_) } else { outcome == product_is_unavailable(:partial) }
 }
@@ -132,20 +125,19 @@ test "an empty file's range is held to the same form" {
 }
 
 test "a part that's refused for something else gets that reason" {
-  (status, rest, problem): (Int, Str, FetchProblem) = each(
-    (206, "etag: 1\r\ncontent-length: 2\r\n\r\n#\n", :status(206)),
-    (200, "etag: 1\r\n\r\n#\n", :no_length),
-    (200, "content-length: 2\r\n\r\n#\n", :no_revision),
-    (200, "etag: 1\r\ncontent-length: 99999999\r\n\r\n", :too_large),
+  (status, etag, body, framing, problem): (Int, Str?, Str, Framing, FetchProblem) = each(
+    (206, "1", "#\n", :length, :status(206)),
+    (200, "1", "#\n", :unmarked, :no_length),
+    (200, none, "#\n", :length, :no_revision),
+    (200, "1", "", :stated_length(99_999_999), :too_large),
   )
-  expect with_product_response("HTTP/1.1 {status} X\r\ncontent-range: bytes 0-1/9\r\n{rest}")
-    == product_is_unavailable(problem)
+  part =
+    http_response(body, status, etag, ["content-range: bytes 0-1/9"], framing, keep_alive: true)
+  expect with_product_response(part) == product_is_unavailable(problem)
 }
 
 test "a part whose body breaks off is a lost call" {
-  cut = file_response("1", "#\n")
-    .replace("etag:", "content-range: bytes 0-1/9\r\netag:")
-    .trim_suffix("\n")
+  cut = http_response("#\n", headers: ["content-range: bytes 0-1/9"]).trim_suffix("\n")
   var requests = 0
   outcome = fetch_from((_, _) => {
     requests += 1
@@ -160,7 +152,7 @@ test "a busy server is asked three times at most" {
   var requests = 0
   outcome = fetch_from((_, _) => {
     requests += 1
-    status_response(503)
+    http_response(status: 503)
   })
 
   expect outcome == :unavailable(Unavailable { layer: :base, problem: :status(503) })
@@ -169,9 +161,9 @@ test "a busy server is asked three times at most" {
 
 test "a busy server is asked again" {
   outcome = fetch_from((earlier, _) => if earlier < 2 {
-    status_response(503)
+    http_response(status: 503)
   } else {
-    file_response("1", "")
+    http_response()
   })
 
   expect outcome is :fetched(_)
@@ -180,7 +172,7 @@ test "a busy server is asked again" {
 test "layers that are revised together are never mixed with older ones" {
   revised_at = each(0..=5)
   outcome = fetch_from((earlier, _) => {
-    if earlier < revised_at { file_response("1", "old") } else { file_response("2", "new") }
+    if earlier < revised_at { http_response("old") } else { http_response("new", etag: "2") }
   })
 
   expect outcome == :fetched(Snapshot {
@@ -197,7 +189,7 @@ test "a layer whose content never settles is an error" {
   outcome = fetch_from((earlier, path) => {
     requests += 1
     version = if path.starts_with(folder) { "{earlier}" } else { "1" }
-    file_response(if changes_revision { version } else { "1" }, version)
+    http_response(version, etag: if changes_revision { version } else { "1" })
   })
 
   expect outcome == :keeps_changing(layer) and requests == 12
@@ -208,7 +200,7 @@ test "revisions that never settle are an error exactly when some reading has ano
   var requests = 0
   outcome = fetch_from((earlier, _) => {
     requests += 1
-    file_response("{earlier}", if earlier == odd_call { "odd" } else { "same" })
+    http_response(if earlier == odd_call { "odd" } else { "same" }, etag: "{earlier}")
   })
 
   fourth = Snapshot {
@@ -222,9 +214,9 @@ test "revisions that never settle are an error exactly when some reading has ano
 
 test "the first reading isn't used if the second one fails" {
   outcome = fetch_from((earlier, _) => if earlier == 4 {
-    status_response(404)
+    http_response(status: 404)
   } else {
-    file_response("1", "")
+    http_response()
   })
 
   expect outcome == product_is_unavailable(:status(404))
@@ -238,15 +230,12 @@ fn TryFault.steps(self) -> List<Step> {
   match self {
     :closed => [Step { action: :close }]
     :reset => [Step { action: :reset }]
-    :cut => [
-      test_peers.send(1, file_response("1", "#\n").trim_suffix("\n")),
-      Step { action: :close },
-    ]
+    :cut => [test_peers.send(1, http_response("#\n").trim_suffix("\n")), Step { action: :close }]
     :stalled => []
-    :status_429 => [test_peers.send(1, status_response(429))]
-    :status_502 => [test_peers.send(1, status_response(502))]
-    :status_503 => [test_peers.send(1, status_response(503))]
-    :status_504 => [test_peers.send(1, status_response(504))]
+    :status_429 => [test_peers.send(1, http_response(status: 429))]
+    :status_502 => [test_peers.send(1, http_response(status: 502))]
+    :status_503 => [test_peers.send(1, http_response(status: 503))]
+    :status_504 => [test_peers.send(1, http_response(status: 504))]
   }
 }
 
@@ -266,7 +255,7 @@ test "each call gets its three tries within 20 s, whatever earlier calls met" (s
       spell = spells[product.cut('-').0.to_int() else panic("a product begins with its spell")]
       tries_of.increment(product)
       if tries_of[product] <= spell.failed_tries { return spell.fault.steps() }
-      [test_peers.send(200, file_response("1", ""))]
+      [test_peers.send(200, http_response())]
     },
     server => {
       var expected = Map<Text, Int>()
@@ -312,11 +301,11 @@ test "each file is the response to its own call, from the server that's at the a
     call => {
       exchange = exchanges.get(call.earlier) else panic("no call needs a second try")
       server = exchanges[..call.connected_after].count(earlier => earlier.is_replaced)
-      response = kept_response("call {call.earlier}", "server {server}")
-      stray: Str = match exchange.stray {
+      response = http_response("server {server}", etag: "call {call.earlier}", keep_alive: true)
+      stray: Text = match exchange.stray {
         :nothing => return [test_peers.send(50, response)]
         :same_response => response
-        :other_response => "HTTP/1.1 404 Not Found\r\ncontent-length: 0\r\n\r\n"
+        :other_response => http_response(status: 404, etag: none, keep_alive: true)
         :start_of_response => response[..response.size - 1]
         :not_http => "oven C 1 2\n"
       }

@@ -3,17 +3,15 @@ import fake_net
 import system
 import tasks
 import test_peers { Step }
-import ./helpers { Heard, file_response, kept_response, run_script, status_response, with_server }
+import ./helpers { Framing, Heard, http_response, run_script, with_server }
 
 with fake_net, Http = client.new_pool(quiet: true), Stdout = system.FakeStdout.new()
 
 // The path is in a comment, so that no two files are the same.
-fn file_at(path: Str, revision: Str = "1", high: Int = 2) -> Text {
+fn file_at(path: Str, revision: Str = "1", high: Int = 2, headers: [Text] = []) -> Text {
   units = if path == "/base.limits" { "units: C" } else { "" }
-  file_response(
-    revision,
-    "# {path}\n{units}\n{path.trim_prefix("/").replace("/", ".")} C 1 {high}\n",
-  )
+  tag = path.trim_prefix("/").replace("/", ".")
+  http_response("# {path}\n{units}\n{tag} C 1 {high}\n", etag: revision, headers: headers)
 }
 
 // Returns the answers that a new station prints for these requests.
@@ -87,7 +85,7 @@ test "a new revision of the same content gets the cached set, under the new revi
 test "a cached set isn't served if any check fails" {
   failing_call = calls_per_request + each(0..calls_per_request)
   printed = answers(["widget hot", "widget hot", "widget hot"], (earlier, path) => {
-    if earlier == failing_call { status_response(500) } else { file_at(path) }
+    if earlier == failing_call { http_response(status: 500) } else { file_at(path) }
   })
 
   expect printed[1].lines() is [error, "end"] and error.starts_with("error: can't fetch")
@@ -113,14 +111,17 @@ test "a cached set isn't served while a layer keeps changing, unless it's only t
 }
 
 test "a cached set isn't served if a file may be cut short, or has no revision" {
-  (headers, reason) = each(
-    ("etag: 1", "the response has no length, so it may have been cut short"),
-    ("content-length: 0", "the response has no ETag or Last-Modified to give its revision"),
+  (response, reason) = each(
+    (
+      http_response(framing: :unmarked),
+      "the response has no length, so it may have been cut short",
+    ),
+    (http_response(etag: none), "the response has no ETag or Last-Modified to give its revision"),
   )
   printed = answers(["widget hot", "widget hot"], (earlier, path) => {
     if path != "/temperature/hot.limits" { return file_at(path) }
-    if earlier < calls_per_request { return file_response("1", "") }
-    "HTTP/1.1 200 OK\r\n{headers}\r\nconnection: close\r\n\r\n"
+    if earlier < calls_per_request { return http_response() }
+    response
   })
 
   expect printed[0].starts_with("set merged\n")
@@ -131,30 +132,40 @@ const stored_product =
   "error: can't fetch the product layer: the response is a proxy's stored copy\nend\n"
 
 test "no set is served if any one of a request's responses has an Age other than 0" {
-  (call, age) =
-    (each(0..calls_per_request), each("Age: 1", "aGE:", "Age: 0\r\nAge: 7", "Age: 0, 7"))
+  aged_call = each(0..calls_per_request)
+  ages: List<Text> = each(["Age: 1"], ["aGE:"], ["Age: 0", "Age: 7"], ["Age: 0, 7"])
   printed = answers(["widget hot", "widget hot"], (earlier, path) => {
-    header = if earlier == calls_per_request + call { age } else { "Age:  0 " }
-    file_at(path).replace("etag:", "{header}\r\netag:")
+    file_at(
+      path,
+      headers: if earlier == calls_per_request + aged_call { ages } else { ["Age:  0 "] },
+    )
   })
 
-  layer = ["base", "product", "temperature"][call % 3]
+  layer = ["base", "product", "temperature"][aged_call % 3]
   expect printed[0].starts_with("set merged\n")
   expect printed[1] == stored_product.replace("product", layer)
 }
 
 test "a stored copy isn't asked for again, whatever else is wrong with it" {
   status = each(200, 404, 429, 503)
-  rest = each(
-    "content-length: 0\r\n\r\n",
-    "content-length: 9\r\n\r\n# cut",
-    "content-length: 99999999\r\n\r\n",
-    "\r\n# no length\n",
+  (body, framing): (Str, Framing) = each(
+    ("", :length),
+    ("# cut", :stated_length(9)),
+    ("", :stated_length(99_999_999)),
+    ("# no length\n", :unmarked),
+  )
+  stored = http_response(
+    body,
+    status,
+    etag: none,
+    headers: ["age: 30"],
+    framing: framing,
+    keep_alive: true,
   )
   var requests = 0
   printed = answers(["widget hot"], (earlier, path) => {
     requests += 1
-    if earlier == 1 { "HTTP/1.1 {status} X\r\nage: 30\r\n{rest}" } else { file_at(path) }
+    if earlier == 1 { stored } else { file_at(path) }
   })
 
   expect printed == [stored_product] and requests == 2
@@ -164,9 +175,9 @@ const late_base = "error: can't fetch the base layer: the file didn't arrive wit
 
 test "wherever a response stalls, it gets three tries of the time that the error gives" {
   whole = each(
-    file_response("1", "units: C\n"),
-    "HTTP/1.1 200 OK\r\ntransfer-encoding: chunked\r\n\r\n1\r\n#\r\n0\r\n\r\n",
-    "HTTP/1.1 503 Busy\r\ncontent-length: 4\r\n\r\nbusy",
+    http_response("units: C\n"),
+    http_response("#", etag: none, framing: :chunks([]), keep_alive: true),
+    http_response("busy", status: 503, etag: none, keep_alive: true),
   )
   part = whole[..each(0..whole.size)]
   var asked_at = List<MonotonicTime>()
@@ -181,14 +192,17 @@ test "wherever a response stalls, it gets three tries of the time that the error
 
 test "a last try that runs out of time while connecting says so, whatever came before" {
   earlier: fake_net.ConnectOutcome = each(:silent, :refused(:not_listening), :delay(0))
-  printed =
-    answers(["widget hot"], (_, _) => status_response(503), dials: [earlier, earlier, :silent])
+  printed = answers(["widget hot"], (_, _) => http_response(status: 503), dials: [
+    earlier,
+    earlier,
+    :silent,
+  ])
   expect printed == [late_base]
 }
 
 test "a try that stalls after a long Retry-After runs out of time too" {
-  busy = status_response(503).replace("etag: e", "retry-after: 17")
-  part = each("", file_response("1", "units: C\n").trim_suffix("\n"))
+  busy = http_response(status: 503, etag: none, headers: ["retry-after: 17"])
+  part = each("", http_response("units: C\n").trim_suffix("\n"))
   printed =
     answers(["widget hot"], (earlier, _) => if earlier == 0 { busy } else { part }, stalls: true)
   expect printed == [late_base]
@@ -197,7 +211,7 @@ test "a try that stalls after a long Retry-After runs out of time too" {
 test "a try that runs out of time isn't the reason if a later one gets a response" {
   printed = answers(
     ["widget hot"],
-    (earlier, _) => if earlier < 2 { "" } else { status_response(404) },
+    (earlier, _) => if earlier < 2 { "" } else { http_response(status: 404) },
     stalls: true,
   )
   expect printed
@@ -246,9 +260,9 @@ test "a single 503 is tried again, even after a long outage" {
     request = Stdout.write_unbuffered.calls.size
     calls_in_request[request] += 1
     if request < 100 or calls_in_request[request] == 1 {
-      [test_peers.send(1, status_response(503))]
+      [test_peers.send(1, http_response(status: 503))]
     } else {
-      [test_peers.send(1, kept_response("1", usual_file(call.path)))]
+      [test_peers.send(1, http_response(usual_file(call.path), keep_alive: true))]
     }
   })
 
@@ -259,7 +273,7 @@ test "a single 503 is tried again, even after a long outage" {
 
 test "a server that closes each connection without saying so fails no request" {
   printed = console_answers(26, 2s, call => [
-    test_peers.send(10, kept_response("1", usual_file(call.path))),
+    test_peers.send(10, http_response(usual_file(call.path), keep_alive: true)),
     Step { after_ms: 5, action: :close },
   ])
 
@@ -271,7 +285,7 @@ test "the very next request goes to a server that has taken the old one's place"
     is_new_server = call.connected_after >= calls_per_request
     file =
       usual_file(call.path).replace("160 200", if is_new_server { "160 170" } else { "160 200" })
-    [test_peers.send(1, kept_response("1", file))]
+    [test_peers.send(1, http_response(file, keep_alive: true))]
   })
 
   expect printed == [usual_answer, usual_answer.replace("160 200", "160 170")]
@@ -280,7 +294,7 @@ test "the very next request goes to a server that has taken the old one's place"
 test "a server that has stopped listening isn't asked, though it would answer" {
   printed = console_answers(2, 0s, call => [
     Step { action: :set_listening(80, call.earlier + 1 < calls_per_request) },
-    test_peers.send(1, kept_response("1", usual_file(call.path))),
+    test_peers.send(1, http_response(usual_file(call.path), keep_alive: true)),
   ])
 
   expect printed[0] == usual_answer
@@ -296,7 +310,7 @@ test "a response that's sent twice isn't taken for the next layer's file" {
       usual_file(call.path)
     }
 
-    response = kept_response("1", file)
+    response = http_response(file, keep_alive: true)
     if call.path != "/products/p.limits" { return [test_peers.send(100, response)] }
     [test_peers.send(100, response), test_peers.send(50, response)]
   })
