@@ -1,12 +1,44 @@
 // Helpers that several modules' tests share.
 import fake_net
 import test_peers { Step, with_peers }
-import ./layers { PerLayer }
+import ./layers { Layer, PerLayer }
 import ./limits_server
+
+// ## Files, and the answers to them
+
+pub const usual_base = "units: C bar\noven C 150.25 219.75\nfeed bar 1.59 4\n"
+pub const usual_product = "oven C 160 200\nfeed bar 2 3\n"
+
+// What those two come to, with an empty band.
+pub const usual_limits: [Str] = ["oven C 160 200 product", "feed bar 2 3 product"]
 
 pub fn files(base: [u8], product: [u8] = [], temperature: [u8] = []) -> PerLayer<List<u8>> {
   PerLayer { base: copy base, product: copy product, temperature: copy temperature }
 }
+
+// The answer for a set that wasn't cached. The revisions are from the base up.
+pub fn answer_text(limits: [Str], revisions: [Str]) -> Text {
+  var text = "set merged\n"
+  for layer in Layer.all { text.add("revision {layer} {revisions[Int(layer)]}\n") }
+  for limit in limits { text.add("limit {limit}\n") }
+  text + "end\n"
+}
+
+pub fn as_cached(answer: Str) -> Text { answer.replace("set merged\n", "set cached\n") }
+
+// ## Which call is which
+
+// A reading fetches each layer once, and a request makes two if nothing changes during it.
+pub const calls_per_reading = 3
+pub const calls_per_request = 2 * calls_per_reading
+
+// How many calls come before this one, if none of those was retried or found a change. Requests and
+// readings are counted from 1.
+pub fn call_for(layer: Layer, request: Int = 1, reading: Int = 1) -> Int {
+  (request - 1) * calls_per_request + (reading - 1) * calls_per_reading + Int(layer)
+}
+
+// ## A server that's scripted byte by byte
 
 // How a response marks the end of its body. A `stated_length` needn't be the true one.
 pub type Framing = length | stated_length(Int) | chunks(trailers: List<Text>) | unmarked
@@ -42,16 +74,25 @@ pub fn http_response(
 // `connected_after` the number that had come when its connection was opened.
 pub data Heard { path: Text, earlier: Int, connected_after: Int }
 
+pub fn send_and_close(response: Str) -> List<Step> {
+  [test_peers.send(10, response), Step { action: :close }]
+}
+
+// Leaves the connection open, so the client waits for any more that it expects.
+pub fn send_and_stall(start: Str) -> List<Step> { [test_peers.send(10, start)] }
+
 // Runs `program` against a limits server that takes `script`'s steps for each call. `dials` says
-// how the first attempts to connect go.
-pub fn run_script<R: Owned>(
+// how the first attempts to connect go. The server has to get through all of its steps, unless the
+// program `may_hang_up` on it.
+pub fn with_server<R: Owned>(
   script: fn(Heard) -> List<Step>,
   program: concurrent fn(limits_server.Server) -> R,
   dials: List<fake_net.ConnectOutcome> = [],
-) -> test_peers.RunResult<R> {
+  may_hang_up: Bool = false,
+) -> R {
   server = limits_server.at("http://limits:80")
   var calls = 0, connected_after = Map<Int, Int>()
-  with_peers(
+  outcome = with_peers(
     1h,
     [test_peers.Server { port: 80, dials }],
     [],
@@ -65,22 +106,7 @@ pub fn run_script<R: Owned>(
     },
     () => program(server),
   )
-}
 
-// Runs `program` against a server that sends one response to each call. `respond` is given the
-// number of earlier requests and the path, and returns the bytes to send. The server then closes
-// the connection, or if it `stalls`, leaves it open.
-pub fn with_server<R: Owned>(
-  respond: fn(Int, Str) -> Text,
-  program: concurrent fn(limits_server.Server) -> R,
-  stalls: Bool = false,
-  dials: List<fake_net.ConnectOutcome> = [],
-) -> R {
-  outcome = run_script(call => {
-    response = test_peers.send(10, respond(call.earlier, call.path))
-    if stalls { [response] } else { [response, Step { action: :close }] }
-  }, program, dials)
-
-  expect outcome.unfinished_steps.is_empty()
+  expect may_hang_up or outcome.unfinished_steps.is_empty()
   take outcome.result else panic("the program ends within an hour")
 }

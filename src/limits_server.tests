@@ -2,21 +2,25 @@ import client
 import fake_net
 import tasks
 import test_peers { Step }
-import ./helpers { Framing, files, http_response, run_script, with_server }
+import ./helpers { Framing, call_for, files, http_response, send_and_close, with_server }
 
 with fake_net, Http = client.new_pool(quiet: true)
 
 type Outcome = fetched(Snapshot) | unavailable(Unavailable) | keeps_changing(Layer)
 
+// `respond` is given the number of earlier calls and the path, and returns the response to send.
 fn fetch_from(respond: fn(Int, Str) -> Text) -> Outcome {
-  with_server(respond, server => {
-    Outcome.fetched(server.current(Selection { product: "widget", band: "hot" })) catch e {
-      match e {
-        Unavailable(unavailable) => Outcome.unavailable(unavailable)
-        KeepsChanging(changing) => Outcome.keeps_changing(changing.layer)
+  with_server(
+    call => send_and_close(respond(call.earlier, call.path)),
+    server => {
+      Outcome.fetched(server.current(Selection { product: "widget", band: "hot" })) catch e {
+        match e {
+          Unavailable(unavailable) => Outcome.unavailable(unavailable)
+          KeepsChanging(changing) => Outcome.keeps_changing(changing.layer)
+        }
       }
-    }
-  })
+    },
+  )
 }
 
 // The outcome when only the product's file gets this response.
@@ -27,7 +31,7 @@ fn with_product_response(response: Str) -> Outcome {
 // Each file's contents are the path that the server was asked for.
 fn fetch_paths(selection: Selection) -> PerLayer<List<u8>> {
   with_server(
-    (_, path) => http_response(path),
+    call => send_and_close(http_response(call.path)),
     server => {
       server.current(selection).contents catch _ { panic("every path has a file") }
     },
@@ -138,25 +142,24 @@ test "a part that's refused for something else gets that reason" {
 
 test "a part whose body breaks off is a lost call" {
   cut = http_response("#\n", headers: ["content-range: bytes 0-1/9"]).trim_suffix("\n")
-  var requests = 0
+  var calls = 0
   outcome = fetch_from((_, _) => {
-    requests += 1
+    calls += 1
     cut
   })
 
   expect outcome is :unavailable(Unavailable { layer: :base, problem: :no_response(_) })
-    and requests == 3
+    and calls == 3
 }
 
 test "a busy server is asked three times at most" {
-  var requests = 0
+  var calls = 0
   outcome = fetch_from((_, _) => {
-    requests += 1
+    calls += 1
     http_response(status: 503)
   })
 
-  expect outcome == :unavailable(Unavailable { layer: :base, problem: :status(503) })
-    and requests == 3
+  expect outcome == :unavailable(Unavailable { layer: :base, problem: :status(503) }) and calls == 3
 }
 
 test "a busy server is asked again" {
@@ -185,21 +188,21 @@ test "a layer whose content never settles is an error" {
   (layer, folder) =
     each((Layer.base, "/base"), (Layer.product, "/products"), (Layer.temperature, "/temperature"))
   changes_revision = each(true, false)
-  var requests = 0
+  var calls = 0
   outcome = fetch_from((earlier, path) => {
-    requests += 1
+    calls += 1
     version = if path.starts_with(folder) { "{earlier}" } else { "1" }
     http_response(version, etag: if changes_revision { version } else { "1" })
   })
 
-  expect outcome == :keeps_changing(layer) and requests == 12
+  expect outcome == :keeps_changing(layer) and calls == 12
 }
 
 test "revisions that never settle are an error exactly when some reading has another content" {
   odd_call = each(0..=12)  // The last of these is never made.
-  var requests = 0
+  var calls = 0
   outcome = fetch_from((earlier, _) => {
-    requests += 1
+    calls += 1
     http_response(if earlier == odd_call { "odd" } else { "same" }, etag: "{earlier}")
   })
 
@@ -209,11 +212,11 @@ test "revisions that never settle are an error exactly when some reading has ano
   }
 
   expect outcome == if odd_call < 12 { :keeps_changing(:base) } else { :fetched(fourth) }
-  expect requests == 12
+  expect calls == 12
 }
 
 test "the first reading isn't used if the second one fails" {
-  outcome = fetch_from((earlier, _) => if earlier == 4 {
+  outcome = fetch_from((earlier, _) => if earlier == call_for(:product, reading: 2) {
     http_response(status: 404)
   } else {
     http_response()
@@ -249,7 +252,7 @@ type Spells = List<Spell> where it.size <= 3
 test "each call gets its three tries within 20 s, whatever earlier calls met" (spells: Spells) {
   // A call's product is named for its spell and its number, so the server can tell its tries apart.
   var tries_of = Map<Text, Int>()
-  outcome = run_script(
+  expected_tries = with_server(
     call => {
       product = call.path.trim_prefix("/products/").trim_suffix(".limits")
       spell = spells[product.cut('-').0.to_int() else panic("a product begins with its spell")]
@@ -275,7 +278,7 @@ test "each call gets its three tries within 20 s, whatever earlier calls met" (s
     },
   )
 
-  expect outcome.result == tries_of
+  expect tries_of == expected_tries
 }
 
 type Stray = nothing | same_response | other_response | start_of_response | not_http
@@ -297,7 +300,7 @@ test "each file is the response to its own call, from the server that's at the a
   exchanges: Exchanges,
 ) {
   selection = Selection { product: "p", band: "t" }
-  outcome = run_script(
+  with_server(
     call => {
       exchange = exchanges.get(call.earlier) else panic("no call needs a second try")
       server = exchanges[..call.connected_after].count(earlier => earlier.is_replaced)
@@ -321,7 +324,6 @@ test "each file is the response to its own call, from the server that's at the a
         _ = tasks.sleep(Duration.from_ms(exchange.pause_ms))
       }
     },
+    may_hang_up: true,  // It doesn't wait for the last stray bytes.
   )
-
-  expect outcome.result is not none
 }
