@@ -17,7 +17,7 @@ pub fn files(base: [u8], product: [u8] = [], temperature: [u8] = []) -> PerLayer
 }
 
 // The answer for a set that wasn't cached. The revisions are from the base up.
-pub fn answer_text(limits: [Str], revisions: [Str]) -> Text {
+pub fn answer_text(limits: [Str], revisions: [Text]) -> Text {
   var text = "set merged\n"
   for layer in Layer.all { text.add("revision {layer} {revisions[Int(layer)]}\n") }
   for limit in limits { text.add("limit {limit}\n") }

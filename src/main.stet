@@ -89,7 +89,7 @@ fn run(server: Server, options: Options) -> u8 fails io.Error {
   0
 }
 
-fn main() -> u8 {
+pub fn main() -> u8 {
   options = cli.read<Options>("limits", reject_repeats: true) catch e { return cli.report(e) }
   server = configured_server() catch e { return io.report(exit_bad_usage, "error: {e}") }
 

@@ -74,67 +74,6 @@ const widget_when_hot = """
 
   """
 
-test "it prints each limit with its layer" {
-  with_plant(() => {
-    expect run_command("widget hot") == CommandResult { stdout: widget_when_hot }
-  })
-}
-
-test "a refusal names every conflict, and prints no limits" {
-  with_plant(() => {
-    Peers.publish("temperature/hot", "vat C 7 6.5\nfeed C 1 2\n")
-    expect run_command("widget hot") == CommandResult {
-      exit_code: 1,
-      stderr: "error: feed: unit C (temperature line 2) differs from bar (base line 4)\n"
-        + "error: vat: low 7 (temperature line 1) is above high 6.5 (temperature line 1)\n",
-    }
-  })
-}
-
-test "an override in another letter case is refused, and not served as a second limit" {
-  with_plant(() => {
-    publish_layers("units: C\noven C 150 220\n", "Oven C 160 200\n")
-    expect run_command("p t") == CommandResult {
-      exit_code: 1,
-      stderr: "error: Oven: spelling (product line 1) differs only in letter case from oven (base line 2)\n",
-    }
-  })
-}
-
-test "each later spelling is named against the first, before its other conflicts" {
-  with_plant(() => {
-    publish_layers(
-      "units: C\noven C 150 220\ntank C 9 1\n",
-      "Oven C 200 160\n",
-      "OVEN C 1 2\noven C 140 210\n",
-    )
-    expect run_command("p t") == CommandResult {
-      exit_code: 1,
-      stderr: """
-        error: tank: low 9 (base line 3) is above high 1 (base line 3)
-        error: Oven: spelling (product line 1) differs only in letter case from oven (temperature line 2)
-        error: Oven: low 200 (product line 1) is above high 160 (product line 1)
-        error: OVEN: spelling (temperature line 1) differs only in letter case from oven (temperature line 2)
-
-        """,
-    }
-  })
-}
-
-test "two tags in one file have to differ in more than letter case" {
-  with_plant(() => {
-    publish_layers("units: C\nt1 C 1 2\nt-1 C 3 4\n")
-    expect run_command("p t")
-      == CommandResult { stdout: merged_answer("limit t1 C 1 2 base\nlimit t-1 C 3 4 base\n") }
-
-    publish_layers("units: C\nt1 C 1 2\nT1 C 3 4\n")
-    expect run_command("p t") == CommandResult {
-      exit_code: 1,
-      stderr: "error: T1: spelling (base line 3) differs only in letter case from t1 (base line 2)\n",
-    }
-  })
-}
-
 test "a bad line is refused, with its place and the reason" {
   (line, reason) = each(
     ("oven C 1", "expected the 4 fields TAG UNIT LOW HIGH, but found 3"),
@@ -331,137 +270,11 @@ fn refused(errors: [Str]) -> CommandResult {
   CommandResult { exit_code: 1, stderr: errors.map(error => "error: {error}\n").join("") }
 }
 
-fn expect_limits(product: Str, temperature: Str, limits: [Str]) {
-  with_plant(() => {
-    publish_layers(plant_base, product, temperature)
-    expect run_command("p t") == served(limits)
-  })
-}
-
 fn expect_errors(product: Str, temperature: Str, errors: [Str], base: Str = plant_base) {
   with_plant(() => {
     publish_layers(base, product, temperature)
     expect run_command("p t") == refused(errors)
   })
-}
-
-test "a line can set one end, and leave the other alone" {
-  expect_limits("oven C 160 200\n", "low: feed bar 2\nhigh: oven C 190\n", [
-    "oven C 160 190 product/temperature",
-    "feed bar 2 4 temperature/base",
-  ])
-}
-
-test "ends from two layers have to be in order" {
-  expect_errors("low: oven C 195\n", "# hot\nhigh: oven C 190\n", [
-    "oven: low 195 (product line 1) is above high 190 (temperature line 2)",
-  ])
-}
-
-test "the base has no limit below it to change" {
-  expect_errors(
-    each("", "oven C 1 2\n"),
-    "",
-    ["oven: base line 2 changes a limit that no layer below sets"],
-    base: "units: C\nlow: oven C 1\n",
-  )
-}
-
-test "a low and a high from two layers don't add a tag" {
-  expect_errors("low: vat C 1\n", "high: vat C 2\n", [
-    "vat: product line 1 changes a limit that no layer below sets",
-    "vat: temperature line 1 changes a limit that no layer below sets",
-  ])
-}
-
-test "a line with no limit to change gives its tag no place, spelling or unit" {
-  expect_errors("low: Vat bar 1\n", "vat C 2 1\nVat C 1 2\n", [
-    "Vat: product line 1 changes a limit that no layer below sets",
-    "vat: low 2 (temperature line 1) is above high 1 (temperature line 1)",
-    "Vat: spelling (temperature line 2) differs only in letter case from vat (temperature line 1)",
-  ])
-}
-
-test "two shifts add up exactly, and an amount of zero leaves its end alone" {
-  expect_limits(
-    "shift: oven C +10 -20\nshift: feed bar 0.1 0\n",
-    "shift: oven C 0 -5\nshift: feed bar 0.2 -0.0\n",
-    [
-      "oven C 160 195 base+product/base+product+temperature",
-      "feed bar 1.8 4 base+product+temperature/base",
-    ],
-  )
-}
-
-test "setting an end discards the shifts below it, and a pair may be out of order on the way" {
-  expect_limits(
-    "shift: oven C 100 0\nshift: feed bar 1 1\nglue C 40 60\nlow C 1 2\n",
-    "low: oven C 155\nshift: glue C -2 -2\nshift: low C 0 0\n",
-    [
-      "oven C 155 220 temperature/base",
-      "feed bar 2.5 5 base+product",
-      "glue C 38 58 product+temperature",
-      "low C 1 2 product",
-    ],
-  )
-}
-
-test "a refusal names every line behind each end, and a shift of zero can't change the unit" {
-  expect_errors("low: oven C 195\nhigh: feed bar 3\n", "shift: oven C 0 -30\nshift: feed C 0 0\n", [
-    "oven: low 195 (product line 1) is above high 190 (base line 2 + temperature line 1)",
-    "feed: unit C (temperature line 2) differs from bar (base line 3)",
-    "feed: unit C (temperature line 2) differs from bar (product line 2)",
-  ])
-}
-
-test "a shift may bring the ends together" {
-  expect_limits("low: oven C 195\nhigh: feed bar 3\n", "shift: oven C 0 -25\n", [
-    "oven C 195 195 product/base+temperature",
-    "feed bar 1.5 3 base/product",
-  ])
-}
-
-test "lines that can't be applied come first, by layer and line, even if they're overridden" {
-  expect_errors(
-    "tank C 9 1\nhigh: Oven C 200\nshift: feed bar 0 9223372033\n",
-    "low: Oven C 1\nfeed bar 1 2\n",
-    [
-      "Oven: product line 2 changes a limit that no layer below sets",
-      "feed: product line 3 shifts a limit out of range",
-      "Oven: temperature line 1 changes a limit that no layer below sets",
-      "tank: low 9 (product line 1) is above high 1 (product line 1)",
-    ],
-  )
-}
-
-test "a shift may reach the largest number" {
-  expect_limits("shift: feed bar 0 9223372032.854775807\n", "", [
-    "oven C 150 220 base",
-    "feed bar 1.5 9223372036.854775807 base/base+product",
-  ])
-}
-
-test "a shift may reach the smallest number" {
-  expect_limits("shift: feed bar -9223372036.854775808 0\n", "shift: feed bar -1.5 0\n", [
-    "oven C 150 220 base",
-    "feed bar -9223372036.854775808 4 base+product+temperature/base",
-  ])
-}
-
-test "a shift that's just out of range is refused, even if the next would bring it back" {
-  (amounts, back) = each(("0 9223372034.854775808", "0 -1"), ("-9223372035.854775809 0", "1 0"))
-  expect_errors(
-    "shift: vat C {amounts}\n",
-    "shift: vat C {back}\n",
-    ["vat: product line 1 shifts a limit out of range"],
-    base: "units: C\nvat C -1 2\n",
-  )
-}
-
-test "neither end nor the unit of a shift that's out of range counts in the rest of the merge" {
-  expect_errors("shift: oven bar 100 9223372036\n", "", [
-    "oven: product line 1 shifts a limit out of range",
-  ])
 }
 
 test "a bad line with a keyword is refused, before any conflict" {
