@@ -1,12 +1,11 @@
 // Which limits the three layers come to, and which conflicts refuse them.
 import server/scenarios { Peers }
 import ./plant {
-  FileServer, publish, publish_layers, publish_plant, refused, run, served, widget_when_hot,
+  FileServer, plant_base, publish, publish_layers, publish_plant, refused, run, served,
+  widget_when_hot,
 }
 
 with scenarios, Peers = FileServer.new()
-
-const plant_base = "units: C bar\noven C 150 220\nfeed bar 1.5 4\n"
 
 // ## Whole limits
 

@@ -48,6 +48,8 @@ pub fn publish(name: Str, contents: Str) {
   }
 }
 
+pub const plant_base = "units: C bar\noven C 150 220\nfeed bar 1.5 4\n"
+
 // Publishes the three files that the request `p t` reads.
 pub fn publish_layers(base: Str, product: Str = "", temperature: Str = "") {
   publish("base", base)
