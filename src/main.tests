@@ -73,16 +73,6 @@ const widget_when_hot = """
 
   """
 
-test "a set with no limits is refused, each time that it's asked for" {
-  with_plant(() => {
-    publish_layers("units: C bar\n", "# nothing yet\n")
-    refusal = "error: the three layers define no limits\n"
-    expect run_command("p t") == CommandResult { exit_code: 1, stderr: refusal }
-    expect run_command("", input: "p t\np t\n")
-      == CommandResult { stdout: "{refusal}end\n".repeat(2) }
-  })
-}
-
 test "an unknown product doesn't get the base limits" {
   with_plant(() => {
     expect run_command("wigdet hot") == CommandResult {
@@ -137,32 +127,6 @@ test "whatever calls fail, it prints the right limits or none" {
   })
 }
 
-test "a wrong command line exits with 2" {
-  with_plant(() => {
-    expect run_command(each("widget", "widget hot cold", "../base hot", "widget a?b")).exit_code
-      == 2
-  })
-}
-
-test "LIMITS_URL has to be set" {
-  scenarios.run(main, autostart: false, () => {
-    run = run_command("widget hot")
-    expect run.exit_code == 2 and run.stderr.contains("LIMITS_URL")
-  })
-}
-
-test "output that's lost is reported" {
-  with_plant(() => {
-    process = start_command("widget hot")
-    process.close_output()
-    expect process.wait_for_exit(1m) == 4
-  })
-}
-
-// ## Lines that change the limit below them
-
-const plant_base = "units: C bar\noven C 150 220\nfeed bar 1.5 4\n"
-
 fn served(limits: [Str]) -> CommandResult {
   CommandResult { stdout: merged_answer(limits.map(limit => "limit {limit}\n").join("")) }
 }
@@ -181,27 +145,6 @@ fn ask(console: HostProcess, request: Str) -> Text {
   console.stdout()[start..]
 }
 
-test "each line gets one answer, and an error doesn't end the session" {
-  with_plant(() => {
-    bad_request = "error: {report.bad_request}\nend\n"
-    not_found =
-      "error: can't fetch the temperature layer: the server responded with status 404\nend\n"
-    expect run_command("", input: "widget\n\n../base hot\nwidget icy\n widget\thot\r\n")
-      == CommandResult { stdout: bad_request.repeat(3) + not_found + widget_when_hot }
-  })
-}
-
-test "a request is answered while the input is still open, from the files as they are then" {
-  with_plant(() => {
-    console = start_command("")
-    expect ask(console, "widget hot") == widget_when_hot
-    Peers.publish("products/widget", "oven C 170 190\n")
-    expect ask(console, "widget hot").contains("limit oven C 170 190 product\n")
-    console.close_input()
-    expect console.wait_for_exit(1s) == 0
-  })
-}
-
 test "a stored copy fails a request even if its set is cached, and the set stays cached" {
   with_plant(() => {
     publish_layers("units: C\noven C 150 220\n", "oven C 160 200\n")
@@ -212,30 +155,6 @@ test "a stored copy fails a request even if its set is cached, and the set stays
         + "error: can't fetch the temperature layer: the response is a proxy's stored copy\nend\n"
         + answer.replace("set merged", "set cached"),
     }
-  })
-}
-
-test "one band's shift applies to each product's own limit, cached or not" {
-  with_plant(() => {
-    publish_layers(plant_base, "oven C 160 170\n", "shift: oven C 0 -5\n")
-    Peers.publish("products/q", "")
-    console = start_command("")
-    var answers = ["p t", "q t", "p t"].map(request => ask(console, request))
-    Peers.publish("base", plant_base.replace("150 220", "150 210"))
-    answers.push(ask(console, "q t"))
-
-    expected = [
-      ("merged", "160 165 product/product+temperature"),
-      ("merged", "150 215 base/base+temperature"),
-      ("cached", "160 165 product/product+temperature"),
-      ("merged", "150 205 base/base+temperature"),
-    ]
-    expect answers.map(
-      answer => answer.lines().filter(line => not line.starts_with("revision ")).join("\n")
-    )
-      == expected.map(
-        ((origin, oven)) => "set {origin}\nlimit oven C {oven}\nlimit feed bar 1.5 4 base\nend"
-      )
   })
 }
 
@@ -333,33 +252,6 @@ test "rounding may bring the ends together, and a narrow pair that's overridden 
   with_plant(() => {
     expect run_with("--places 1", "units: C\noven C 1.21 1.29\n", "high: oven C 1.39\n")
       == served(["oven C 1.3 1.3 base/product"])
-  })
-}
-
-test "a wrong number of places exits with 2, and nothing is fetched" {
-  command = each(
-    "--places 10 p t",
-    "--places -1 p t",
-    "--places 1.5 p t",
-    "--places p t",
-    "--places",
-    "--places= p t",
-    "--places 10",
-    "--places 1 p",
-    "--places 1 --places 2 p t",
-  )
-  with_plant(() => {
-    publish_layers(precise_base)
-    run = run_command(command, input: "p t\n")
-    expect run.exit_code == 2 and run.stdout == "" and Peers.calls.is_empty()
-  })
-}
-
-test "the help describes --places" {
-  with_plant(() => {
-    expect run_command("--help").stdout
-      .lines()
-      .any(line => line.contains("--places N") and line.contains("each low up and each high down"))
   })
 }
 

@@ -1,7 +1,7 @@
 // Which limits the three layers come to, and which conflicts refuse them.
 import server/scenarios { Peers }
 import ./plant {
-  FileServer, plant_base, publish, publish_layers, publish_plant, refused, run, served,
+  FileServer, plant_base, publish, publish_layers, publish_plant, refused, run, served, session,
   widget_when_hot,
 }
 
@@ -21,6 +21,13 @@ test "a refusal names every conflict, and prints no limits" {
     "feed: unit C (temperature line 2) differs from bar (base line 4)",
     "vat: low 7 (temperature line 1) is above high 6.5 (temperature line 1)",
   ])
+}
+
+test "a set with no limits is refused, each time that it's asked for" {
+  publish_layers("units: C bar\n", "# nothing yet\n")
+  refusal = refused(["the three layers define no limits"])
+  expect run("p t") == refusal
+  expect run("", input: "p t\np t\n") == session([refusal, refusal])
 }
 
 // ## Tags that differ only in letter case

@@ -3,7 +3,7 @@
 //
 //   publish_layers("units: C\noven C 150 220\n", product: "high: oven C 200\n")
 //   expect run("p t") == served(["oven C 150 200 base/product"])
-import server/scenarios { CommandResult, FakeResponse, PeerRequest, Peers }
+import server/scenarios { CommandResult, FakeResponse, HostProcess, PeerRequest, Peers }
 import ../helpers
 import ../main
 
@@ -89,6 +89,19 @@ pub fn run(arguments: Str, input: [u8] = []) -> CommandResult {
   outcome
 }
 
+// For a console that waits for each answer, so that a test can change the files between requests.
+pub fn with_console(options: Str, scene: fn(HostProcess)) {
+  with_machine(() => scene(scenarios.start_command(options)))
+}
+
+// Sends one request, and waits for its whole answer.
+pub fn ask(console: HostProcess, request: Str) -> Text {
+  start = console.stdout().size
+  console.type_text("{request}\n")
+  expect scenarios.becomes_true(5m, () => console.stdout()[start..].ends_with("end\n"))
+  console.stdout()[start..]
+}
+
 // ## How a command ends
 
 // Each limit is its line without the word `limit`. The revisions are from the base up.
@@ -96,7 +109,25 @@ pub fn served(limits: [Str], revisions: [Str] = ["1", "1", "1"]) -> CommandResul
   CommandResult { stdout: helpers.answer_text(limits, revisions.map(etag_of)) }
 }
 
+pub fn cached(limits: [Str], revisions: [Str] = ["1", "1", "1"]) -> CommandResult {
+  CommandResult { stdout: helpers.as_cached(served(limits, revisions).stdout) }
+}
+
 // Each error is its line without `error: `.
 pub fn refused(errors: [Str]) -> CommandResult {
   CommandResult { exit_code: 1, stderr: errors.map(error => "error: {error}\n").join("") }
+}
+
+pub fn unavailable(error: Str) -> CommandResult {
+  CommandResult { exit_code: 3, stderr: "error: {error}\n" }
+}
+
+// What a console is told, for a request that would end this way if it were run alone.
+pub fn reply(outcome: CommandResult) -> Text {
+  if outcome.exit_code == 0 { outcome.stdout } else { outcome.stderr + "end\n" }
+}
+
+// A console's whole run, with an outcome for each of its requests.
+pub fn session(outcomes: [CommandResult]) -> CommandResult {
+  CommandResult { stdout: outcomes.map(reply).join("") }
 }

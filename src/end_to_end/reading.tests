@@ -54,7 +54,7 @@ test "a file that can't be read as limits is refused, with the reason" {
   )
   publish_plant()
   publish("base", base)
-  expect run("widget hot") == refused(["{error}"])
+  expect run("widget hot") == refused([error])
 }
 
 test "a file that was only partly saved on the server is refused" {
