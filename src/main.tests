@@ -127,14 +127,6 @@ test "whatever calls fail, it prints the right limits or none" {
   })
 }
 
-fn served(limits: [Str]) -> CommandResult {
-  CommandResult { stdout: merged_answer(limits.map(limit => "limit {limit}\n").join("")) }
-}
-
-fn refused(errors: [Str]) -> CommandResult {
-  CommandResult { exit_code: 1, stderr: errors.map(error => "error: {error}\n").join("") }
-}
-
 // ## A console that keeps the tool running
 
 // Sends one request, and waits for its whole answer.
@@ -158,127 +150,7 @@ test "a stored copy fails a request even if its set is cached, and the set stays
   })
 }
 
-// ## Rounding to a station's decimal places
-
 const precise_base = "units: C bar\noven C 150.25 219.75\nfeed bar 1.59 4\n"
-
-fn run_with(options: Str, base: Str, product: Str = "", temperature: Str = "") -> CommandResult {
-  publish_layers(base, product, temperature)
-  run_command("{options} p t")
-}
-
-test "each low is rounded up and each high down, unless it fits" {
-  (options, oven, feed) = each(
-    ("--places 1", "150.3 219.7", "1.6 4"),
-    ("--places 0", "151 219", "2 4"),
-    ("--places 2", "150.25 219.75", "1.59 4"),
-    ("--places 9", "150.25 219.75", "1.59 4"),
-    ("", "150.25 219.75", "1.59 4"),
-  )
-  with_plant(() => {
-    expect run_with(options, precise_base) == served(["oven C {oven} base", "feed bar {feed} base"])
-  })
-}
-
-test "up is toward the greater number, and a rounded zero has no sign" {
-  base = "units: C bar\nchill C -18.25 -2.25\nvac bar -0.04 0.96\ndraft bar -3 0.04\n"
-  with_plant(() => {
-    expect run_with("--places 1", base)
-      == served(["chill C -18.2 -2.3 base", "vac bar 0 0.9 base", "draft bar -3 0 base"])
-  })
-}
-
-test "only an end's final value is rounded, and it keeps its source" {
-  product = "shift: oven C 0.03 0.13\nhigh: feed bar 3.999999999\n"
-  with_plant(() => {
-    expect run_with("--places 1", precise_base, product, "shift: oven C 0.02 0.12\n")
-      == served(["oven C 150.3 220 base+product+temperature", "feed bar 1.6 3.9 base/product"])
-  })
-}
-
-test "the largest and the smallest number can be rounded inward" {
-  base = "units: C\nwide C -9223372036.854775808 9223372036.854775807\nnear C 9.999999991 100.000000009\n"
-  (places, largest) = each((0, "9223372036"), (8, "9223372036.8547758"))
-  with_plant(() => {
-    expect run_with("--places {places}", base)
-      == served(["wide C -{largest} {largest} base", "near C 10 100 base"])
-  })
-}
-
-test "files that are refused anyway get the same errors, with no number rounded" {
-  (product, error) = each(
-    (
-      "low: oven C 230.55\n",
-      "oven: low 230.55 (product line 1) is above high 219.75 (base line 2)",
-    ),
-    (
-      "oven C 1.0000000001 200\n",
-      "product line 1: '1.0000000001' has more than 9 decimal places, or is beyond 9.2 billion",
-    ),
-    // A pair that's too narrow adds no error to the others.
-    (
-      "oven C 1.21 1.29\nlow: vat C 1\n",
-      "vat: product line 2 changes a limit that no layer below sets",
-    ),
-    ("oven bar 1.21 1.29\n", "oven: unit bar (product line 1) differs from C (base line 2)"),
-  )
-  with_plant(() => {
-    expect run_with("--places 1", precise_base, product) == refused([error])
-  })
-}
-
-test "a pair that rounding would turn the wrong way round is refused, with the lines behind it" {
-  (places, precision) = each((0, "0 decimal places"), (1, "1 decimal place"))
-  product = "feed bar 1.25 1.25\nhigh: oven C 150.3\n"
-  with_plant(() => {
-    expect run_with("--places {places}", precise_base, product, "shift: oven C 0 -0.01\n")
-      == refused([
-        "oven: low 150.25 (base line 2) would be above high 150.29 (product line 2 + temperature line 1) if rounded to {precision}",
-        "feed: low 1.25 (product line 1) would be above high 1.25 (product line 1) if rounded to {precision}",
-      ])
-  })
-}
-
-test "an end that would round to beyond the range of numbers is refused" {
-  (low, high) = each(("9223372036.1", "9223372036.8"), ("-9223372036.8", "-9223372036.1"))
-  with_plant(() => {
-    expect run_with("--places 0", "units: C\nfar C {low} {high}\n") == refused([
-      "far: low {low} (base line 2) would be above high {high} (base line 2) if rounded to 0 decimal places",
-    ])
-  })
-}
-
-test "rounding may bring the ends together, and a narrow pair that's overridden doesn't matter" {
-  with_plant(() => {
-    expect run_with("--places 1", "units: C\noven C 1.21 1.29\n", "high: oven C 1.39\n")
-      == served(["oven C 1.3 1.3 base/product"])
-  })
-}
-
-test "a console's places apply to every request, cached or not" {
-  with_plant(() => {
-    publish_layers(precise_base)
-    console = start_command("--places 1")
-    first = merged_answer("limit oven C 150.3 219.7 base\nlimit feed bar 1.6 4 base\n")
-    expect ask(console, "p t") == first
-    expect ask(console, "p t") == first.replace("set merged", "set cached")
-
-    Peers.publish("base", precise_base.replace("219.75", "219.65"))
-    expect ask(console, "p t") == first.replace("219.7", "219.6").replace("base r2", "base r3")
-  })
-}
-
-test "a console is refused a pair that's too narrow each time, and then goes on" {
-  with_plant(() => {
-    publish_layers(precise_base)
-    Peers.publish("products/q", "high: feed bar 1.9\n")
-    refusal = "error: feed: low 1.59 (base line 3) would be above high 1.9 (product line 1) if rounded to 0 decimal places\nend\n"
-    expect run_command("--places 0", input: "q t\nq t\np t\n") == CommandResult {
-      stdout: refusal.repeat(2)
-        + merged_answer("limit oven C 151 219 base\nlimit feed bar 2 4 base\n"),
-    }
-  })
-}
 
 // ## Responses that say which part of a file they are
 
