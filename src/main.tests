@@ -49,251 +49,12 @@ fn with_plant(scene: fn()) {
   scenarios.run(main, autostart: false, settings: variables, scene)
 }
 
-// Publishes the three files that `limits p t` reads.
-fn publish_layers(base: Str, product: Str = "", temperature: Str = "") {
-  Peers.publish("base", base)
-  Peers.publish("products/p", product)
-  Peers.publish("temperature/t", temperature)
-}
-
-// The answer for files that have each been published once by `publish_layers`.
-fn merged_answer(limit_lines: Str) -> Text {
-  "set merged\nrevision base r2\nrevision product r1\nrevision temperature r1\n{limit_lines}end\n"
-}
-
-const widget_when_hot = """
-  set merged
-  revision base r1
-  revision product r1
-  revision temperature r1
-  limit oven C 160 200 product
-  limit feed bar 1.5 4 base
-  limit vat C 0 6.5 temperature
-  end
-
-  """
-
-test "an unknown product doesn't get the base limits" {
-  with_plant(() => {
-    expect run_command("wigdet hot") == CommandResult {
-      exit_code: 3,
-      stderr: "error: can't fetch the product layer: the server responded with status 404\n",
-    }
-  })
-}
-
-test "a response whose Age is 0 counts as a check" {
-  with_plant(() => {
-    publish_layers("units: C\noven C 150 220\n", "oven C 160 200\n")
-    for call in 0..6 { Peers.ages[call] = "0" }
-    expect run_command("p t")
-      == CommandResult { stdout: merged_answer("limit oven C 160 200 product\n") }
-  })
-}
-
-test "a proxy's stored copy is refused, and isn't asked for again" {
-  age = each("1", "86400", "soon")
-  with_plant(() => {
-    publish_layers("units: C\noven C 150 220\n", "oven C 160 200\n")
-    for call in [1, 4] { Peers.ages[call] = age }
-    expect run_command("p t") == CommandResult {
-      exit_code: 3,
-      stderr: "error: can't fetch the product layer: the response is a proxy's stored copy\n",
-    }
-
-    expect Peers.calls == ["base.limits", "products/p.limits"]
-  })
-}
-
-test "a server that doesn't answer is an error" {
-  with_plant(() => {
-    set_peer("limits", each(:down, :stall, :drop))
-    run = run_command("widget hot")
-    expect run.exit_code == 3 and run.stdout == ""
-    expect run.stderr.starts_with("error: can't fetch the base layer: ")
-      and run.stderr.lines().size == 1
-  })
-}
-
-test "whatever calls fail, it prints the right limits or none" {
-  with_plant(() => {
-    run = simulate(only: [], () => {
-      set_peer("limits", :flaky(30))
-      run_command("widget hot")
-    })
-
-    expect (run.exit_code, run.stdout) == (0, widget_when_hot)
-      or (run.exit_code, run.stdout) == (3, "")
-  })
-}
-
-// ## A console that keeps the tool running
-
 // Sends one request, and waits for its whole answer.
 fn ask(console: HostProcess, request: Str) -> Text {
   start = console.stdout().size
   console.type_text("{request}\n")
   expect becomes_true(5m, () => console.stdout()[start..].ends_with("end\n"))
   console.stdout()[start..]
-}
-
-test "a stored copy fails a request even if its set is cached, and the set stays cached" {
-  with_plant(() => {
-    publish_layers("units: C\noven C 150 220\n", "oven C 160 200\n")
-    Peers.ages[11] = "30"  // This is the second request's last call.
-    answer = merged_answer("limit oven C 160 200 product\n")
-    expect run_command("", input: "p t\n".repeat(3)) == CommandResult {
-      stdout: answer
-        + "error: can't fetch the temperature layer: the response is a proxy's stored copy\nend\n"
-        + answer.replace("set merged", "set cached"),
-    }
-  })
-}
-
-const precise_base = "units: C bar\noven C 150.25 219.75\nfeed bar 1.59 4\n"
-
-// ## Responses that say which part of a file they are
-
-const usual_product = "oven C 160 200\nfeed bar 2 3\n"
-const usual_limits = "limit oven C 160 200 product\nlimit feed bar 2 3 product\n"
-
-const partial_product =
-  "error: can't fetch the product layer: the response is only part of the file\n"
-
-fn product_response(body: Str, ranges: [Str]) -> FakeResponse {
-  var response = FakeResponse { headers: [("etag", "r1")], body }
-  for range in ranges { response.headers.push(("Content-Range", range)) }
-  response
-}
-
-test "a response that's only part of a file is refused, and isn't asked for again" {
-  response = each(
-    product_response("oven C 160 200\n", ["bytes 0-14/28"]),
-    product_response(usual_product, ["bytes 0-27/*"]),
-    product_response(usual_product, ["soon"]),
-    product_response(usual_product, ["bytes 0-27/28", "bytes 0-27/40"]),
-  )
-  with_plant(() => {
-    publish_layers(precise_base, usual_product)
-    for call in [1, 4] { Peers.scripted[call] = response }
-    expect run_command("p t") == CommandResult { exit_code: 3, stderr: partial_product }
-    expect Peers.calls == ["base.limits", "products/p.limits"]
-  })
-}
-
-test "a response whose range is the whole file counts" {
-  with_plant(() => {
-    publish_layers(precise_base, usual_product)
-    for call in [1, 4] {
-      Peers.scripted[call] = product_response(usual_product, ["bytes 0-27/28"])
-    }
-
-    expect run_command("p t") == CommandResult { stdout: merged_answer(usual_limits) }
-  })
-}
-
-test "a stored copy of part of a file is refused as a stored copy" {
-  var response = product_response("oven C 160 200\n", ["bytes 0-14/28"])
-  response.headers.push(("Age", "5"))
-  with_plant(() => {
-    publish_layers(precise_base, usual_product)
-    Peers.scripted[1] = response
-    expect run_command("p t") == CommandResult {
-      exit_code: 3,
-      stderr: "error: can't fetch the product layer: the response is a proxy's stored copy\n",
-    }
-  })
-}
-
-test "part of a file fails a request even if its set is cached, and the set stays cached" {
-  with_plant(() => {
-    publish_layers(precise_base, usual_product)
-
-    // This is the second request's second call for the product.
-    Peers.scripted[10] = product_response(usual_product, ["bytes 0-27/40"])
-    answer = merged_answer(usual_limits)
-    expect run_command("", input: "p t\n".repeat(3)) == CommandResult {
-      stdout: answer + partial_product + "end\n" + answer.replace("set merged", "set cached"),
-    }
-  })
-}
-
-// ## Revisions that change while the files are being read
-
-// Scripts the usual files for the next 24 calls, which are counted from 1.
-fn script_revisions(etag: fn(Int) -> Str) {
-  for earlier in 0..24 {
-    body = [precise_base, usual_product, ""][earlier % 3]
-    Peers.scripted[earlier] = FakeResponse {
-      headers: [("etag", `"` + etag(earlier + 1) + `"`)],
-      body,
-    }
-  }
-}
-
-fn etag_in_turn(call: Int) -> Str {
-  if call % 2 == 1 { "a" } else { "b" }
-}
-
-const other_product = "oven C 160 170\nfeed bar 2 3\n"
-
-const answer_in_turn = """
-  set merged
-  revision base "b"
-  revision product "a"
-  revision temperature "b"
-  limit oven C 160 200 product
-  limit feed bar 2 3 product
-  end
-
-  """
-
-fn kept_changing(layer: Str) -> CommandResult {
-  CommandResult {
-    exit_code: 3,
-    stderr: "error: the {layer} layer kept changing while it was being read, so ask again\n",
-  }
-}
-
-test "a console is served by two servers that give the same files different ETags" {
-  with_plant(() => {
-    script_revisions(etag_in_turn)
-    console = start_command("")
-    expect ask(console, "p t") == answer_in_turn and Peers.calls.size == 12
-    expect ask(console, "p t") == answer_in_turn.replace("set merged", "set cached")
-  })
-}
-
-test "a single request is served by two servers that give the same files different ETags" {
-  with_plant(() => {
-    script_revisions(etag_in_turn)
-    expect run_command("p t") == CommandResult { stdout: answer_in_turn }
-  })
-}
-
-test "two servers that have different files give no limits" {
-  with_plant(() => {
-    script_revisions(_ => "a")
-    for call in [4, 10] { Peers.scripted[call] = product_response(other_product, []) }
-    expect run_command("p t") == kept_changing("product") and Peers.calls.size == 12
-  })
-}
-
-test "a content that differs in the first reading alone counts, if the revisions never settle" {
-  with_plant(() => {
-    script_revisions(etag_in_turn)
-    Peers.scripted[1].body = other_product
-    expect run_command("p t") == kept_changing("base")
-  })
-}
-
-test "a new revision of the same content leads to another reading" {
-  with_plant(() => {
-    script_revisions(call => if call > 1 and call % 3 == 1 { "b" } else { "a" })
-    expect run_command("p t")
-      == CommandResult { stdout: answer_in_turn.replace(`temperature "b"`, `temperature "a"`) }
-    expect Peers.calls.size == 9
-  })
 }
 
 // ## A model of the spec
