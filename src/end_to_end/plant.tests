@@ -48,7 +48,7 @@ pub fn publish(name: Str, contents: Str) {
   }
 }
 
-pub const plant_base = "units: C bar\noven C 150 220\nfeed bar 1.5 4\n"
+pub fn revision_of(name: Str) -> Int { Peers.files["{name}.limits"].revision }
 
 // Publishes the three files that the request `p t` reads.
 pub fn publish_layers(base: Str, product: Str = "", temperature: Str = "") {
@@ -56,6 +56,8 @@ pub fn publish_layers(base: Str, product: Str = "", temperature: Str = "") {
   publish("products/p", product)
   publish("temperature/t", temperature)
 }
+
+pub const plant_base = "units: C bar\noven C 150 220\nfeed bar 1.5 4\n"
 
 // Publishes the three files that the request `widget hot` reads, which each win for one tag.
 pub fn publish_plant() {

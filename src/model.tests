@@ -1,63 +1,18 @@
-// These tests run the real main against a fake limits server, on a simulated machine.
+// A slow, plain model of the whole program, and the tests that compare the two. The model has no
+// cache, and calls none of the code that it checks. Keep it that way, or one slip would change
+// both.
+import server/scenarios { Peers }
 import ./cache { Cache }
+import ./end_to_end/plant { FileServer, ask, etag_of, publish, with_console }
 import ./helpers
 import ./layers { BadLine, PerLayer }
 import ./merge { EmptySet, Refusal }
-import server/scenarios {
-  CommandResult, FakeResponse, HostProcess, PeerRequest, Peers, becomes_true, peer_address,
-  run_command, set_peer, start_command,
-}
+import ./report
+import ./rounding { Places }
 
-with scenarios
+with scenarios, Peers = FileServer.new()
 
-data StoredFile { revision: Int, contents: Text }
-
-shared type FileServer {
-  files: Map<Text, StoredFile> = Map(),
-  calls: List<Text> = [],  // the paths that were asked for
-  ages: Map<Int, Text> = Map(),  // the Age header to send, by the number of earlier calls
-  scripted: Map<Int, FakeResponse> = Map(),  // what to send in place of the file, likewise
-}
-
-FileServer is Peers {
-  fn respond(edit self, request: PeerRequest) -> FakeResponse {
-    path = request.route[1..].join("/")
-    age = @ages.get(@calls.size)
-    scripted = @scripted.get(@calls.size)
-    @calls.push(path)
-    if scripted is some(response) { return response }
-
-    file = @files.get(path) else return FakeResponse { status: 404 }
-    var response = FakeResponse { headers: [("etag", "r{file.revision}")], body: file.contents }
-    if age is some(seconds) { response.headers.push(("Age", seconds)) }
-    response
-  }
-}
-
-with Peers = FileServer {}
-
-fn FileServer.publish(edit self, name: Str, contents: Str) {
-  path = "{name}.limits"
-  @files[path] = StoredFile { revision: (@files.get(path)?.revision else 0) + 1, contents }
-}
-
-fn with_plant(scene: fn()) {
-  Peers.publish("base", "# The plant\nunits: C bar\noven C 150 220\nfeed bar 1.50 4\nvat C -5 10\n")
-  Peers.publish("products/widget", "oven C 160 200\nvat C 0 8\n")
-  Peers.publish("temperature/hot", "vat C 0 6.5\n")
-  variables: [Str] = ["LIMITS_URL={peer_address("limits")}"]
-  scenarios.run(main, autostart: false, settings: variables, scene)
-}
-
-// Sends one request, and waits for its whole answer.
-fn ask(console: HostProcess, request: Str) -> Text {
-  start = console.stdout().size
-  console.type_text("{request}\n")
-  expect becomes_true(5m, () => console.stdout()[start..].ends_with("end\n"))
-  console.stdout()[start..]
-}
-
-// ## A model of the spec
+// ## The model's files
 // There are few tags, units and numbers, so that the layers often overlap and conflict, and a file
 // often goes back to what it was before.
 
@@ -97,8 +52,6 @@ type ModelPair =
 // `ends` has the line's number for the low and for the high, if it has one.
 data ModelLine { keyword: Text = "", unit: Text, ends: [Int?; 2] }
 
-type Action = set(ModelFile, ModelTag, ModelPair) | empty(ModelFile) | ask(ModelProduct, ModelBand)
-type Actions = List<Action> where it.size <= 24
 type ModelFiles = Map<ModelFile, Map<ModelTag, ModelLine>>
 
 fn ModelUnit.spelling(self) -> Str {
@@ -131,16 +84,6 @@ fn model_number(hundredths: Int) -> Text {
   "{sign}{whole}.{fraction.zero_pad(2).trim_suffix("0")}"
 }
 
-// Moves a number by `direction`, a hundredth at a time, until the station can hold it.
-fn model_rounded(hundredths: Int, direction: Int, places: Places?) -> Int {
-  var value = hundredths
-  while (places == 0 and value % 100 != 0) or (places == 1 and value % 10 != 0) {
-    value += direction
-  }
-
-  value
-}
-
 fn model_text(lines: Map<ModelTag, ModelLine>) -> Text {
   lines
     .map((tag, line) => {
@@ -150,13 +93,16 @@ fn model_text(lines: Map<ModelTag, ModelLine>) -> Text {
     .join("")
 }
 
-fn publish_model(file: ModelFile, lines: Map<ModelTag, ModelLine>) {
-  text = model_text(lines)
-  match file {
-    :base => Peers.publish("base", "units: C bar\n{text}")
-    :product(product) => Peers.publish("products/{product}", text)
-    :temperature(band) => Peers.publish("temperature/{band}", text)
+// ## The model's answers
+
+// Moves a number by `direction`, a hundredth at a time, until the station can hold it.
+fn model_rounded(hundredths: Int, direction: Int, places: Places?) -> Int {
+  var value = hundredths
+  while (places == 0 and value % 100 != 0) or (places == 1 and value % 10 != 0) {
+    value += direction
   }
+
+  value
 }
 
 // Where a tag is set.
@@ -203,7 +149,7 @@ fn model_answer(
   ]
   var answer = "set merged\n", errors = "", sources = Map<ModelTag, List<ModelSource>>()
   for (layer, file, name) in from_the_base_up {
-    answer.add("revision {layer} r{revision(name)}\n")
+    answer.add("revision {layer} {etag_of("{revision(name)}")}\n")
     for index, entry in files[file].entry_list() {
       line_number = index + if file is :base { 2 } else { 1 }
       source = ModelSource { layer, line_number, line: entry.value }
@@ -261,6 +207,20 @@ fn model_answer(
   (if errors.is_empty() { answer } else { errors }) + "end\n"
 }
 
+// ## Whole sessions against the model
+
+type Action = set(ModelFile, ModelTag, ModelPair) | empty(ModelFile) | ask(ModelProduct, ModelBand)
+type Actions = List<Action> where it.size <= 24
+
+fn publish_model(file: ModelFile, lines: Map<ModelTag, ModelLine>) {
+  text = model_text(lines)
+  match file {
+    :base => publish("base", "units: C bar\n{text}")
+    :product(product) => publish("products/{product}", text)
+    :temperature(band) => publish("temperature/{band}", text)
+  }
+}
+
 fn check_answer(
   answer: Str,
   files: ModelFiles,
@@ -269,31 +229,30 @@ fn check_answer(
   places: Places?,
 ) {
   expect answer.replace("set cached\n", "set merged\n")
-    == model_answer(files, product, band, places, name => Peers.files["{name}.limits"].revision)
+    == model_answer(files, product, band, places, name => plant.revision_of(name))
 }
 
 test "a console's answers match a model that has no cache" (actions: Actions, has_base: Bool) {
   places: Places? = each(none, 0, 1)
-  with_plant(() => {
-    var files = Map<ModelFile, Map<ModelTag, ModelLine>>()
-    for file in [
-      ModelFile.base,
-      :product(:widget),
-      :product(:gadget),
-      :temperature(:hot),
-      :temperature(:cold),
-    ] {
-      files[file] = Map()
-      publish_model(file, files[file])
-    }
+  var files = Map<ModelFile, Map<ModelTag, ModelLine>>()
+  for file in [
+    ModelFile.base,
+    :product(:widget),
+    :product(:gadget),
+    :temperature(:hot),
+    :temperature(:cold),
+  ] {
+    files[file] = Map()
+    publish_model(file, files[file])
+  }
 
-    // Without limits to change, most sessions would only get refusals.
-    if has_base {
-      for tag in [ModelTag.oven, :vat, :fan] { files[:base][tag] = model_line(:ordered(-1)) }
-      publish_model(:base, files[:base])
-    }
+  // Without limits to change, most sessions would only get refusals.
+  if has_base {
+    for tag in [ModelTag.oven, :vat, :fan] { files[:base][tag] = model_line(:ordered(-1)) }
+    publish_model(:base, files[:base])
+  }
 
-    console = start_command(if places is some(count) { "--places {count}" } else { "" })
+  with_console(if places is some(count) { "--places {count}" } else { "" }, console => {
     for action in actions {
       match action {
         :set(file, tag, pair) => {
@@ -313,8 +272,10 @@ test "a console's answers match a model that has no cache" (actions: Actions, ha
   })
 }
 
+// ## Single merges against the model
 // A random session seldom gives one tag three lines that all matter, so the tests below try every
 // combination of a few lines. They leave out the server.
+
 fn check_layers(
   base: Map<ModelTag, ModelLine>,
   product: Map<ModelTag, ModelLine>,
@@ -324,7 +285,7 @@ fn check_layers(
   contents =
     helpers.files("units: C bar\n{model_text(base)}", model_text(product), model_text(temperature))
   var cache = Cache.new(places)
-  revisions = PerLayer<Text> { base: "r1", product: "r1", temperature: "r1" }
+  revisions = PerLayer<Text> { base: `"1"`, product: `"1"`, temperature: `"1"` }
   answer = report.limits(revisions, cache.merged(contents)) catch e {
     report.errors(match e {
       BadLine(bad) => [report.bad_line(bad)]
