@@ -45,3 +45,25 @@ code=0
 [ "$code" = 1 ]
 [ ! -s out ]
 grep -qx "error: product line 2: the text isn't UTF-8" err
+
+# README.md's example.
+cp -R "$(dirname "$0")/../example" site/example
+export LIMITS_URL="$URL/example"
+"$PROGRAM" widget hot > out
+cat > expected <<END
+set merged
+revision base DATE
+revision product DATE
+revision temperature DATE
+limit oven.temp C 160 200 product
+limit feed.pressure bar 1.5 4 base
+limit coolant.temp C 2 12.5 temperature
+end
+END
+sed 's/^\(revision [a-z]*\) .* GMT$/\1 DATE/' out | diff expected -
+
+code=0
+"$PROGRAM" gadget hot > out 2> err || code=$?
+[ "$code" = 1 ]
+[ ! -s out ]
+echo 'error: oven.temp: low 210 (product line 1) is above high 190 (product line 1)' | diff - err

@@ -2,13 +2,21 @@
 import server/scenarios { Peers }
 import ../helpers { usual_base }
 import ../main
-import ./plant { FileServer, paths_asked_for, publish_layers, publish_plant, run, with_machine }
+import ./plant {
+  FileServer, paths_asked_for, publish_layers, publish_plant, run, served, with_machine,
+}
 
 with scenarios, Peers = FileServer.new()
 
 test "a wrong command line exits with 2" {
   publish_plant()
   expect run(each("widget", "widget hot cold", "../base hot", "widget a?b")).exit_code == 2
+}
+
+test "--places may come last, or have its value after =" {
+  publish_layers(usual_base)
+  expect run(each("p t --places 0", "--places=0 p t"))
+    == served(["oven C 151 219 base", "feed bar 2 4 base"])
 }
 
 test "a wrong number of places exits with 2, and nothing is fetched" {
@@ -39,6 +47,13 @@ test "LIMITS_URL has to be set" {
     outcome = scenarios.run_command("widget hot")
     expect outcome.exit_code == 2 and outcome.stderr.contains("LIMITS_URL")
   })
+}
+
+test "LIMITS_URL has to be an HTTP or HTTPS address" {
+  (url, request) = (each("127.0.0.1:8000", "ftp://127.0.0.1/"), each("p t", ""))
+  outcome = run("LIMITS_URL={url} {request}", input: "p t\n")
+  expect outcome.exit_code == 2 and outcome.stdout == ""
+  expect outcome.stderr.starts_with("error: LIMITS_URL has to be an http:// or https:// address")
 }
 
 test "output that's lost is reported" {

@@ -1,8 +1,10 @@
 // A console keeps the program running, and writes a line for each request.
 import server/scenarios { Peers }
+import ../helpers { call_for, calls_per_request, usual_base, usual_limits, usual_product }
 import ./plant {
-  FileServer, ask, cached, plant_base, publish, publish_layers, publish_plant, refused, reply, run,
-  served, session, unavailable, widget_when_hot, with_console,
+  FileServer, ask, cached, file_response, paths_asked_for, plant_base, publish, publish_layers,
+  publish_plant, refused, reply, run, script, served, session, unavailable, widget_when_hot,
+  with_console,
 }
 
 with scenarios, Peers = FileServer.new()
@@ -16,6 +18,18 @@ test "each line gets one answer, and an error doesn't end the session" {
     == session([bad_request, bad_request, bad_request, not_found, served(widget_when_hot)])
 }
 
+test "a line may be any bytes, and the last needs no ending" {
+  publish_layers(usual_base, usual_product)
+  expect run("", input: concat(["p", [0xff], " t\np t x\np t"]))
+    == session([bad_request, bad_request, served(usual_limits)])
+  expect paths_asked_for().size == calls_per_request
+}
+
+test "with no input, nothing is printed or fetched" {
+  publish_layers(usual_base, usual_product)
+  expect run("") == session([]) and paths_asked_for().is_empty()
+}
+
 test "a request is answered while the input is still open, from the files as they are then" {
   publish_plant()
   with_console("", console => {
@@ -25,6 +39,17 @@ test "a request is answered while the input is still open, from the files as the
     console.close_input()
     expect console.wait_for_exit(1s) == 0
   })
+}
+
+test "two products with the same bytes share a cached set, each under its own revision" {
+  publish_layers(usual_base, usual_product)
+  for reading in [1, 2] {
+    script(call_for(:product, request: 2, reading), file_response(usual_product, revision: "q"))
+  }
+
+  expect run("", input: "p t\nq t\n")
+    == session([served(usual_limits), cached(usual_limits, revisions: ["1", "q", "1"])])
+  expect paths_asked_for()[call_for(:product, request: 2)] == "products/q.limits"
 }
 
 test "one band's shift applies to each product's own limit, cached or not" {

@@ -1,12 +1,12 @@
 // Which of the server's responses count, and when the files are read again.
-import server/scenarios { CommandResult, Peers }
+import server/scenarios { CommandResult, FakeResponse, Peers }
 import ../helpers {
   call_for, calls_per_reading, calls_per_request, usual_base, usual_limits, usual_product,
 }
 import ../layers { Layer }
 import ./plant {
-  FileServer, ask, cached, file_response, paths_asked_for, publish_layers, publish_plant, reply,
-  run, script, served, session, unavailable, widget_when_hot, with_console, with_machine,
+  FileServer, ask, cached, file_response, paths_asked_for, publish, publish_layers, publish_plant,
+  reply, run, script, served, session, unavailable, widget_when_hot, with_console, with_machine,
 }
 
 with scenarios, Peers = FileServer.new()
@@ -37,6 +37,30 @@ fn script_product(body: Str, headers: [(Text, Text)]) {
 test "an unknown product doesn't get the base limits" {
   publish_plant()
   expect run("wigdet hot") == fetch_error(:product, "the server responded with status 404")
+}
+
+test "a file that can't be fetched is the only error, whatever is wrong with the others" {
+  publish("base", "junk\n")
+  publish("products/p", "junk\n")
+  expect run("p t") == fetch_error(:temperature, "the server responded with status 404")
+  expect paths_asked_for().size == calls_per_reading
+}
+
+test "only the call that found the server busy is made again" {
+  publish_layers(usual_base, usual_product)
+  first_try = call_for(:product, reading: 2)
+  for call in [first_try, first_try + 1] { script(call, FakeResponse { status: 503 }) }
+  expect run("p t") == served(usual_limits)
+
+  (base, product, band) = ("base.limits", "products/p.limits", "temperature/t.limits")
+  expect paths_asked_for() == [base, product, band, base, product, product, product, band]
+}
+
+test "a busy server isn't asked again if its Retry-After is past the time limit" {
+  publish_layers(usual_base, usual_product)
+  script(call_for(:base), FakeResponse { status: 503, headers: [("Retry-After", "30")] })
+  expect run("p t") == fetch_error(:base, "the server responded with status 503")
+  expect paths_asked_for() == ["base.limits"]
 }
 
 test "a server that doesn't answer is an error" {
@@ -129,7 +153,16 @@ test "part of a file fails a request even if its set is cached, and the set stay
     == session([served(usual_limits), fetch_error(:product, only_part), cached(usual_limits)])
 }
 
-// ## Revisions that change while the files are being read
+// ## Revisions
+
+test "a control character in a revision is replaced" {
+  publish_layers(usual_base, usual_product)
+  for reading in [1, 2] {
+    script(call_for(:base, reading: reading), file_response(usual_base, revision: "a\tb"))
+  }
+
+  expect run("p t") == served(usual_limits, revisions: ["a\u{fffd}b", "1", "1"])
+}
 
 // Scripts the usual files for two requests of four readings each.
 fn script_revisions(revision_for: fn(Int) -> Str) {
