@@ -1,9 +1,6 @@
 #!/usr/bin/env python3
 """Runs the built program, $PROGRAM, on three layers of the largest size that it fetches."""
-import http.server
-import os
-import subprocess
-import threading
+from harness import Server, check, file_response, finish, start
 
 MAX_FILE_BYTES = 16 << 20
 
@@ -37,43 +34,19 @@ FILES = {
 }
 
 
-class Handler(http.server.BaseHTTPRequestHandler):
-    def do_GET(self):
-        body = FILES[self.path]
-        self.send_response(200)
-        self.send_header("ETag", '"1"')
-        self.send_header("Content-Length", str(len(body)))
-        self.end_headers()
-        try:
-            self.wfile.write(body)
-        except ConnectionError:
-            pass  # The program hangs up on a file that's too large.
-
-    def log_message(self, *_):
-        pass
+def answers(requests, *options):
+    """Returns a console's answers, each without its last line."""
+    exit_code, output, errors = finish(start(*options), requests, seconds=120)
+    *printed, rest = output.split("end\n")
+    check((exit_code, errors, rest), (0, "", ""))
+    return printed
 
 
-server = http.server.ThreadingHTTPServer(("127.0.0.1", int(os.environ["PORT"])), Handler)
-threading.Thread(target=server.serve_forever, daemon=True).start()
-
-
-def console(requests, options=()):
-    return subprocess.run(
-        [os.environ["PROGRAM"], *options],
-        input=requests,
-        env={**os.environ, "LIMITS_URL": os.environ["URL"]},
-        capture_output=True,
-        text=True,
-        timeout=120,
-        check=True,
-    )
-
-
-run = console(
+Server(lambda path, send: send(file_response(FILES[path], etag='"1"')))
+first, too_big, again, plain, dropped, capitals, shifted, misspelled = answers(
     "big hot\ntoo-big hot\nbig hot\nplain hot\nbig hot\ncapitals hot\n"
     "shifted capped\nmisspelled capped\n"
 )
-first, too_big, again, plain, dropped, capitals, shifted, misspelled, rest = run.stdout.split("end\n")
 
 
 def winner(tag):
@@ -109,14 +82,11 @@ assert misspelled == "".join(
     f"error: u{tag:06}: product line {tag + 1} changes a limit that no layer below sets\n"
     for tag in range(CHANGES)
 ), misspelled[:500]
-assert rest == "" and run.stderr == "", run.stderr
 
-run = console("shifted capped\nnarrow hot\n", ["--places", "0"])
-rounded, narrow, rest = run.stdout.split("end\n")
+rounded, narrow = answers("shifted capped\nnarrow hot\n", "--places", "0")
 assert rounded == shifted.replace(" 700.5 ", " 700 "), rounded[:500]
 assert narrow == "".join(
     f"error: t{tag:06}: low 1.25 (product line {tag + 1}) would be above"
     f" high 1.75 (product line {tag + 1}) if rounded to 0 decimal places\n"
     for tag in range(TAGS // 4, CHANGES)
 ), narrow[:500]
-assert rest == "" and run.stderr == "", run.stderr
