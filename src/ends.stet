@@ -1,6 +1,6 @@
 // A merged limit, whose two ends may come from different layers.
 import ./layers { Entry, Layer, PerLayer }
-import ./limit_line { Number }
+import ./tag_line { Number }
 
 // Which layers are behind an end. The least specific of them set it, and the others shifted it.
 pub type Source = PerLayer<Bool>

@@ -1,5 +1,5 @@
 // The three layers, and the reading of their files.
-import ./limit_line { LineError, Setting }
+import ./tag_line { LineError, Setting }
 
 // From the least specific to the most.
 pub type Layer = base | product | temperature
@@ -26,7 +26,7 @@ pub type LineProblem =
   | units_expected
   | comment_after_units
   | number_as_unit(Text)
-  | bad_limit(LineError)
+  | bad_fields(LineError)
   | repeated_tag(tag: Text, first_line_number: Int)
 
 pub data BadLine { layer: Layer, line_number: Int, problem: LineProblem }
@@ -65,16 +65,16 @@ spec fn declares_units(line: [u8]) -> Bool {
     and line.word_list().size >= 2
     and line.word_list()[0] == "units:"
     and not line.has('#')
-    and every word in line.word_list()[1..] { not limit_line.spells_decimal(word) }
+    and every word in line.word_list()[1..] { not tag_line.spells_decimal(word) }
 }
 
-spec fn is_limit_line(line: [u8], units: Set<Text>) -> Bool {
-  is_text(line) and not is_skipped(line) and limit_line.is_valid(line.word_list(), units)
+spec fn is_tag_line(line: [u8], units: Set<Text>) -> Bool {
+  is_text(line) and not is_skipped(line) and tag_line.is_valid(line.word_list(), units)
 }
 
 spec fn tag_of(line: [u8]) -> [u8] {
   words = line.word_list()
-  words.get(limit_line.tag_index(words)) else []
+  words.get(tag_line.tag_index(words)) else []
 }
 
 // Whether `entries` is exactly what the lines from index `start` on say.
@@ -88,19 +88,19 @@ spec fn is_reading_of(
   (every tag, entry in entries {
     entry.layer == layer
       and 0 <= start < entry.line_number <= lines.size
-      and is_limit_line(lines[entry.line_number - 1], units)
-      and limit_line.says(lines[entry.line_number - 1].word_list(), tag, entry.unit, entry.setting)
+      and is_tag_line(lines[entry.line_number - 1], units)
+      and tag_line.says(lines[entry.line_number - 1].word_list(), tag, entry.unit, entry.setting)
   })
     and every index in max(start, 0)..lines.size {
       is_skipped(lines[index]) or any _, entry in entries { entry.line_number == index + 1 }
     }
 }
 
-// Whether the line at `index` is neither skipped nor a limit, or sets a tag for the second time.
+// Whether the line at `index` is neither skipped nor a tag line, or is its tag's second.
 spec fn is_bad(lines: [[u8]], index: Int, start: Int, units: Set<Text>) -> Bool {
   0 <= start <= index < lines.size
     and not is_skipped(lines[index])
-    and (not is_limit_line(lines[index], units) or any earlier in start..index {
+    and (not is_tag_line(lines[index], units) or any earlier in start..index {
       not is_skipped(lines[earlier]) and tag_of(lines[earlier]) == tag_of(lines[index])
     })
 }
@@ -123,7 +123,7 @@ spec fn is_first_fault(file: [u8], index: Int, start: Int, units: Set<Text>) -> 
       and index == lines.size - 1)
 }
 
-// The index of the first line that may be a limit. In the base file, the declaration comes before.
+// The index at which tag lines may begin. In the base file, the declaration comes before them.
 spec fn start_of(layer: Layer, declared: Declaration) -> Int {
   if layer == :base { declared.line_number } else { 0 }
 }
@@ -185,7 +185,7 @@ fn read_declaration(lines: [[u8]]) -> Declaration fails BadLine {
     words = lines[result.line_number - 1].word_list()
     every end in 0..=words.size {
       every start in 0..end {
-        every units: Set<Text> { not limit_line.is_valid(words[start..end], units) }
+        every units: Set<Text> { not tag_line.is_valid(words[start..end], units) }
       }
     }
   }
@@ -204,7 +204,7 @@ fn read_declaration(lines: [[u8]]) -> Declaration fails BadLine {
 
     // A limit that was joined to this line would otherwise pass for more units.
     units = fields[1..]
-    if units.first_where(limit_line.is_decimal) is some(number) {
+    if units.first_where(tag_line.is_decimal) is some(number) {
       fail BadLine { layer: :base, line_number, problem: :number_as_unit(number) }
     }
 
@@ -215,7 +215,7 @@ fn read_declaration(lines: [[u8]]) -> Declaration fails BadLine {
 }
 
 // Reads the lines from index `start` on.
-fn read_limits(layer: Layer, lines: [[u8]], start: Size, units: Set<Text>) -> EntriesByTag {
+fn read_entries(layer: Layer, lines: [[u8]], start: Size, units: Set<Text>) -> EntriesByTag {
   claim if succeeds { is_reading_of(result, layer, lines, start, units) }
   claim if succeeds { has_no_bad_line(lines, start, units) }
   claim if fails BadLine(bad) {
@@ -234,8 +234,8 @@ fn read_limits(layer: Layer, lines: [[u8]], start: Size, units: Set<Text>) -> En
 
     line_number = index + 1
     fields = read_fields(layer, line_number, lines[index]) else continue
-    parsed = limit_line.parse(fields, units) catch e {
-      fail BadLine { layer, line_number, problem: :bad_limit(e) }
+    parsed = tag_line.parse(fields, units) catch e {
+      fail BadLine { layer, line_number, problem: :bad_fields(e) }
     }
 
     if entries.get(parsed.tag) is some(first) {
@@ -248,7 +248,7 @@ fn read_limits(layer: Layer, lines: [[u8]], start: Size, units: Set<Text>) -> En
   entries
 }
 
-// Reads a whole file, whose limits begin at the line with index `start`.
+// Reads a whole file, whose tag lines begin at the line with index `start`.
 fn read_layer(layer: Layer, file: [u8], start: Size, units: Set<Text>) -> EntriesByTag {
   claim if succeeds { is_reading_of(result, layer, lines_of(file), start, units) }
   claim if succeeds {
@@ -260,7 +260,7 @@ fn read_layer(layer: Layer, file: [u8], start: Size, units: Set<Text>) -> Entrie
   }
 
   lines = split_lines(file)
-  entries = read_limits(layer, lines, start, units)
+  entries = read_entries(layer, lines, start, units)
 
   // A server sends a file that's only partly saved as if it were whole, and 120 may then read as 1.
   if not lines.is_empty() and not file.ends_with("\n") {
@@ -272,7 +272,7 @@ fn read_layer(layer: Layer, file: [u8], start: Size, units: Set<Text>) -> Entrie
 
 // The base file begins by declaring the units that all three files may use.
 pub fn parse(contents: PerLayer<List<u8>>) -> PerLayer<EntriesByTag> fails BadLine {
-  // Each layer's limits are just what its own file's lines say.
+  // Each layer's entries are just what its own file's lines say.
   claim if succeeds {
     read_declaration(split_lines(contents.base)) returns declared and every layer: Layer {
       lines = lines_of(contents.of(layer))

@@ -1,5 +1,5 @@
 import ./helpers { files }
-import ./limit_line { Number }
+import ./tag_line { Number }
 
 // The other two layers set no limits.
 fn with_file(layer: Layer, file: [u8]) -> PerLayer<List<u8>> {
@@ -42,7 +42,7 @@ test "no other line can declare a unit" {
   expect parse(files("units: C\n", "", "# hot\noven F 1 2")) fails BadLine {
     layer: :temperature,
     line_number: 2,
-    problem: :bad_limit(:undeclared_unit("F")),
+    problem: :bad_fields(:undeclared_unit("F")),
   }
 }
 
@@ -96,7 +96,7 @@ test "the first bad line is named, whatever is wrong with a later one" {
   expect parse(files("units: C\n", concat(["oven F 1 2\n", later]))) fails BadLine {
     layer: :product,
     line_number: 1,
-    problem: :bad_limit(:undeclared_unit("F")),
+    problem: :bad_fields(:undeclared_unit("F")),
   }
 }
 

@@ -1,10 +1,10 @@
 // Fetches the layers' files, with their revisions, from the server that the engineers keep them on.
 import web { Http }
 import ./layers { Layer, PerLayer }
-import ./limit_line
+import ./tag_line
 import ./tries { HeadersFirst, admits_age }
 
-pub type Name = Text where limit_line.is_name(it), "has to be a plain name, such as widget-2"
+pub type Name = Text where tag_line.is_name(it), "has to be a plain name, such as widget-2"
 
 // What a station is running now.
 pub data Selection { product: Name, band: Name }

@@ -1,7 +1,7 @@
 // Merges the layers, so that the most specific one wins.
 import ./ends { End, Limit, Obstacle, Side, TagEntries, most_specific }
 import ./layers { EntriesByTag, Entry, Layer, PerLayer }
-import ./limit_line { Number }
+import ./tag_line { Number }
 import ./rounding { Places }
 
 pub type LimitsByTag = Map<Text, Limit>

@@ -41,7 +41,8 @@ table ModelAmount | value: Int {
   far_down        | -model_max
 }
 
-type ModelPair =
+// The lines that a test can choose from.
+type LineChoice =
   | ordered(ModelNumber)
   | any_two(ModelNumber, ModelNumber)
   | in_bar(ModelNumber)
@@ -58,8 +59,8 @@ fn ModelUnit.spelling(self) -> Str {
   if self == :bar { "bar" } else { "C" }
 }
 
-fn model_line(pair: ModelPair) -> ModelLine {
-  match pair {
+fn model_line(choice: LineChoice) -> ModelLine {
+  match choice {
     :ordered(low) => ModelLine { unit: "C", ends: [low, low + 10] }
     :any_two(low, high) => ModelLine { unit: "C", ends: [low, high] }
     :in_bar(low) => ModelLine { unit: "bar", ends: [low, low + 10] }
@@ -209,7 +210,7 @@ fn model_answer(
 
 // ## Whole sessions against the model
 
-type Action = set(ModelFile, ModelTag, ModelPair) | empty(ModelFile) | ask(ModelProduct, ModelBand)
+type Action = set(ModelFile, ModelTag, LineChoice) | empty(ModelFile) | ask(ModelProduct, ModelBand)
 type Actions = List<Action> where it.size <= 24
 
 fn publish_model(file: ModelFile, lines: Map<ModelTag, ModelLine>) {
@@ -255,8 +256,8 @@ test "a console's answers match a model that has no cache" (actions: Actions, ha
   with_console(if places is some(count) { "--places {count}" } else { "" }, console => {
     for action in actions {
       match action {
-        :set(file, tag, pair) => {
-          files[file][tag] = model_line(pair)
+        :set(file, tag, choice) => {
+          files[file][tag] = model_line(choice)
           publish_model(file, files[file])
         }
         :empty(file) => {
@@ -300,27 +301,27 @@ fn check_layers(
 }
 
 // An empty file, and one for each of these lines.
-fn one_line_files(tags: [ModelTag], pairs: [ModelPair]) -> List<Map<ModelTag, ModelLine>> {
+fn one_line_files(tags: [ModelTag], choices: [LineChoice]) -> List<Map<ModelTag, ModelLine>> {
   var files: List<Map<ModelTag, ModelLine>> = [Map()]
   for tag in tags {
-    for pair in pairs { files.push(Map.of_pairs([(tag, model_line(pair))])) }
+    for choice in choices { files.push(Map.of_pairs([(tag, model_line(choice))])) }
   }
 
   files
 }
 
 test "any three lines for a tag get the model's answer" {
-  var pairs: List<ModelPair> = [:any_two(-1, 1), :any_two(0, 0), :any_two(1, 0), :in_bar(0)]
+  var choices: List<LineChoice> = [:any_two(-1, 1), :any_two(0, 0), :any_two(1, 0), :in_bar(0)]
   for number in [-1, 0, 1] {
-    pairs.extend([:only_low(:celsius, number), :only_high(:celsius, number)])
+    choices.extend([:only_low(:celsius, number), :only_high(:celsius, number)])
   }
 
   for low in ModelAmount.all {
-    for high in ModelAmount.all { pairs.push(:shift(:celsius, low, high)) }
+    for high in ModelAmount.all { choices.push(:shift(:celsius, low, high)) }
   }
 
   places: Places? = each(none, 1)
-  files = one_line_files([:oven], pairs)
+  files = one_line_files([:oven], choices)
   for base in files {
     for product in files {
       for temperature in files { check_layers(base, product, temperature, places) }
@@ -329,9 +330,9 @@ test "any three lines for a tag get the model's answer" {
 }
 
 test "any three lines that differ in unit or spelling get the model's answer" {
-  var pairs: List<ModelPair> = [:ordered(1), :in_bar(1)]
+  var choices: List<LineChoice> = [:ordered(1), :in_bar(1)]
   for unit in ModelUnit.all {
-    pairs.extend([
+    choices.extend([
       :only_low(unit, 0),
       :only_high(unit, 0),
       :shift(unit, :zero, :zero),
@@ -340,7 +341,7 @@ test "any three lines that differ in unit or spelling get the model's answer" {
   }
 
   places: Places? = each(none, 1)
-  files = one_line_files([:oven, :oven_title], pairs)
+  files = one_line_files([:oven, :oven_title], choices)
   for base in files {
     for product in files {
       for temperature in files { check_layers(base, product, temperature, places) }
@@ -348,7 +349,7 @@ test "any three lines that differ in unit or spelling get the model's answer" {
   }
 }
 
-test "files of several lines get the model's answer" (lines: [[(ModelTag, ModelPair); 4]; 3]) {
-  files = lines.map(file => Map.of(file, ((tag, pair)) => (tag, model_line(pair))))
+test "files of several lines get the model's answer" (lines: [[(ModelTag, LineChoice); 4]; 3]) {
+  files = lines.map(file => Map.of(file, ((tag, choice)) => (tag, model_line(choice))))
   check_layers(files[0], files[1], files[2], each(none, 0, 1, 2))
 }

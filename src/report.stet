@@ -3,7 +3,7 @@ import printf
 import ./cache { Served }
 import ./ends { Limit, Source }
 import ./layers { BadLine, Layer, LineProblem, PerLayer }
-import ./limit_line { LineError, Number }
+import ./tag_line { LineError, Number }
 import ./limits_server { KeepsChanging, Unavailable }
 import ./merge { Conflict, TracedEnd }
 
@@ -156,7 +156,7 @@ fn line_problem(problem: LineProblem) -> Text {
     :units_expected => "the file has to begin by declaring its units, as in 'units: C bar'"
     :comment_after_units => "a comment can't follow the units, and a unit can't have a '#'"
     :number_as_unit(word) => "'{word}' is a number, so it can't be a unit"
-    :bad_limit(error) => line_error(error)
+    :bad_fields(error) => line_error(error)
     :repeated_tag(tag, first) => "{tag} is already set on line {first}"
   }
 }
@@ -165,7 +165,7 @@ fn line_error(error: LineError) -> Text {
   match error {
     :field_count(kind, count) =>
       "expected the {kind.field_count} fields {kind.form}, but found {count}"
-    :bad_tag(tag) => "the tag '{tag}' {limit_line.name_rule}"
+    :bad_tag(tag) => "the tag '{tag}' {tag_line.name_rule}"
     :undeclared_unit(unit) => "the unit '{unit}' isn't declared in the base file"
     :not_decimal(word) => "'{word}' isn't a decimal number, such as -12.5"
     :does_not_fit(word) => "'{word}' has more than 9 decimal places, or is beyond 9.2 billion"

@@ -29,8 +29,8 @@ test "a printed limit reads back as the same limit" (low: Number, high: Number, 
 
   words = printed.words().list()
   expect words.size == 6 and words[0] == "limit" and words[5] == layer.name
-  expect limit_line.parse(words[1..5], Set.of(["C"]))
-    == limit_line.LimitLine { tag: "oven", unit: "C", setting: :pair(low, high) }
+  expect tag_line.parse(words[1..5], Set.of(["C"]))
+    == tag_line.TagLine { tag: "oven", unit: "C", setting: :pair(low, high) }
 }
 
 test "a limit gives both sources if its ends have different ones" {

@@ -1,5 +1,5 @@
 // Rounds a limit to the decimal places that a station can hold.
-import ./limit_line { Number }
+import ./tag_line { Number }
 
 pub type Places = Int where 0 <= it <= 9
 

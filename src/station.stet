@@ -2,7 +2,7 @@
 import io
 import ./cache { Cache }
 import ./layers { BadLine }
-import ./limit_line
+import ./tag_line
 import ./limits_server { KeepsChanging, Name, Selection, Server, Unavailable }
 import ./merge { EmptySet, Refusal }
 import ./report
@@ -84,7 +84,7 @@ fn parse_request(line: [u8]) -> Selection? {
   claim (result is not none)
     == (is_utf8(line)
       and line.word_list().size == 2
-      and every word in line.word_list() { limit_line.spells_name(word) })
+      and every word in line.word_list() { tag_line.spells_name(word) })
   claim if result is some(asked) { line.word_list() == [asked.product, asked.band] }
 
   [product, band] = (try line.utf8()).words().list() else return none

@@ -1,6 +1,6 @@
 // Which files can be read, and the error for each that can't.
 import server/scenarios { Peers }
-import ../limit_line
+import ../tag_line
 import ./plant {
   FileServer, plant_base, publish, publish_layers, publish_plant, refused, run, served,
 }
@@ -12,7 +12,7 @@ with scenarios, Peers = FileServer.new()
 test "a bad line is refused, with its place and the reason" {
   (line, reason) = each(
     ("oven C 1", "expected the 4 fields TAG UNIT LOW HIGH, but found 3"),
-    ("a/b C 1 2", "the tag 'a/b' {limit_line.name_rule}"),
+    ("a/b C 1 2", "the tag 'a/b' {tag_line.name_rule}"),
     ("oven F 1 2", "the unit 'F' isn't declared in the base file"),
     ("oven C 1,5 2", "'1,5' isn't a decimal number, such as -12.5"),
     (

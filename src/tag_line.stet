@@ -1,4 +1,5 @@
-// Reads one line about a limit, such as `oven.temp C 160 200.5` or `high: oven.temp C 190`.
+// Reads a tag line, which is any of the four kinds of line that say something about a tag. Only the
+// kind `oven.temp C 160 200.5` is called a limit line, and `high: oven.temp C 190` isn't one.
 
 // Limits are exact, so two of them never compare wrongly because of rounding.
 pub type Number = Decimal(9)
@@ -18,7 +19,7 @@ pub type Setting =
   | high(Number)
   | shift(low: Number, high: Number)
 
-pub data LimitLine { tag: Text, unit: Text, setting: Setting }
+pub data TagLine { tag: Text, unit: Text, setting: Setting }
 
 pub type LineError =
   | field_count(Kind, Int)
@@ -130,7 +131,7 @@ fn kind_of(fields: [Str]) -> Kind {
   }
 }
 
-pub fn parse(fields: [Str], units: Set<Text>) -> LimitLine {
+pub fn parse(fields: [Str], units: Set<Text>) -> TagLine {
   claim succeeds == is_valid(fields, units)
 
   // It's taken as it was written.
@@ -151,5 +152,5 @@ pub fn parse(fields: [Str], units: Set<Text>) -> LimitLine {
     :shift => :shift(read_number(rest[2]), read_number(rest[3]))
   }
 
-  LimitLine { tag, unit, setting }
+  TagLine { tag, unit, setting }
 }

@@ -1,8 +1,8 @@
-fn read_line(line: Str) -> LimitLine { parse(line.words().list(), Set.of(["C", "bar"])) }
+fn read_line(line: Str) -> TagLine { parse(line.words().list(), Set.of(["C", "bar"])) }
 
 test "a line has a tag, a unit, a low and a high" {
   expect read_line("10-TT_1.pv C -5 +200.50")
-    == LimitLine { tag: "10-TT_1.pv", unit: "C", setting: :pair(-5, 200.5) }
+    == TagLine { tag: "10-TT_1.pv", unit: "C", setting: :pair(-5, 200.5) }
 }
 
 test "a line with a field too few or too many is refused" {
@@ -29,11 +29,10 @@ test "only plain decimals are numbers" {
 }
 
 test "a keyword says what a line does with its numbers" {
-  expect read_line("low: oven C -5") == LimitLine { tag: "oven", unit: "C", setting: :low(-5) }
-  expect read_line("high: low bar +2.5")
-    == LimitLine { tag: "low", unit: "bar", setting: :high(2.5) }
+  expect read_line("low: oven C -5") == TagLine { tag: "oven", unit: "C", setting: :low(-5) }
+  expect read_line("high: low bar +2.5") == TagLine { tag: "low", unit: "bar", setting: :high(2.5) }
   expect read_line("shift: oven C +1 -2")
-    == LimitLine { tag: "oven", unit: "C", setting: :shift(1, -2) }
+    == TagLine { tag: "oven", unit: "C", setting: :shift(1, -2) }
 }
 
 test "a keyword is a whole word, in lower case and with its colon" {
