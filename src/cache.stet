@@ -1,7 +1,7 @@
 // Keeps merged sets, keyed by the content hashes of their layers.
 import lru
 import sha256
-import ./layers { BadLine, PerLayer }
+import ./layers { BadLine, Contents, PerLayer }
 import ./merge { EmptySet, MergedSet, Refusal }
 import ./rounding { Places }
 
@@ -12,10 +12,8 @@ const max_total_bytes = 64 << 20
 
 type Hashes = PerLayer<[u8; 32]>
 
-type Files = PerLayer<List<u8>>
-
 // `source` is the files that the set was merged from. Only proofs have it, so it takes no memory.
-data Kept { set: MergedSet, source: ProofOnly<Files> }
+data Kept { set: MergedSet, source: ProofOnly<Contents> }
 
 // Its sets are all rounded to the same `places`, so those needn't be in the key.
 pub type Cache { sets: lru.Lru<Hashes, Kept>, pub readonly places: Places? }
@@ -35,15 +33,15 @@ pub type Cache { sets: lru.Lru<Hashes, Kept>, pub readonly places: Places? }
 
 pub data Served { set: MergedSet, was_cached: Bool }
 
-spec fn is_merge_of(set: MergedSet, files: Files, places: Places?) -> Bool {
-  layers.parse(files) returns parsed
+spec fn is_merge_of(set: MergedSet, contents: Contents, places: Places?) -> Bool {
+  layers.parse(contents) returns parsed
     and merge.merge_to_places(parsed, places) returns merged
     and identical(merged, set)
 }
 
 // Whether a kept set came from other files with the very same hashes. Nobody has ever found two
 // such files for SHA-256, but they exist, so a proof can't rule it out.
-spec fn Cache.has_collision_with(self, contents: Files) -> Bool {
+spec fn Cache.has_collision_with(self, contents: Contents) -> Bool {
   lru.value_of(@sets, hashes_of(contents)) is some(kept)
     and kept.source != contents
     and hashes_of(kept.source) == hashes_of(contents)
@@ -53,7 +51,7 @@ pub fn Cache.new(places: Places? = none) -> Cache {
   Cache { sets: lru.Lru.new(max_entries: max_sets, max_weight: max_total_bytes), places }
 }
 
-fn hashes_of(contents: PerLayer<List<u8>>) -> Hashes {
+fn hashes_of(contents: Contents) -> Hashes {
   claim result.base == sha256.sha256(contents.base)
   claim result.product == sha256.sha256(contents.product)
   claim result.temperature == sha256.sha256(contents.temperature)
@@ -67,8 +65,7 @@ fn hashes_of(contents: PerLayer<List<u8>>) -> Hashes {
 
 // Returns the merged set for these files. There's no way to look one up by a product's name or a
 // revision, so a caller has to have fetched the files.
-pub fn Cache.merged(edit self, contents: PerLayer<List<u8>>) -> Served
-    fails BadLine | Refusal | EmptySet {
+pub fn Cache.merged(edit self, contents: Contents) -> Served fails BadLine | Refusal | EmptySet {
   // Cached or not, the answer is what merging these three files gives.
   claim if not (old self).has_collision_with(contents) {
     if succeeds { is_merge_of(result.set, contents, @places) }

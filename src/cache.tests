@@ -1,6 +1,6 @@
 import ./helpers { files }
 
-fn product_files(number: Int) -> PerLayer<List<u8>> { files("units: C\n", "oven C 0 {number}\n") }
+fn product_files(number: Int) -> Contents { files("units: C\n", "oven C 0 {number}\n") }
 
 test "a set is reused only if all three files are the same" {
   var cache = Cache.new()

@@ -1,7 +1,7 @@
 // Helpers that several modules' tests share.
 import fake_net
 import test_peers { Step, with_peers }
-import ./layers { Layer, PerLayer }
+import ./layers { Contents, Layer, PerLayer }
 import ./limits_server
 
 // ## Files, and the answers to them
@@ -12,7 +12,7 @@ pub const usual_product = "oven C 160 200\nfeed bar 2 3\n"
 // What those two come to, with an empty band.
 pub const usual_limits: [Str] = ["oven C 160 200 product", "feed bar 2 3 product"]
 
-pub fn files(base: [u8], product: [u8] = [], temperature: [u8] = []) -> PerLayer<List<u8>> {
+pub fn files(base: [u8], product: [u8] = [], temperature: [u8] = []) -> Contents {
   PerLayer { base: copy base, product: copy product, temperature: copy temperature }
 }
 

@@ -14,6 +14,9 @@ pub fn PerLayer.of<T>(self, layer: Layer) -> edit T {
   }
 }
 
+// The bytes of each layer's file.
+pub type Contents = PerLayer<List<u8>>
+
 // What one line says about its tag, and where that line is.
 pub data Entry { unit: Text, setting: Setting, layer: Layer, line_number: Int }
 
@@ -271,7 +274,7 @@ fn read_layer(layer: Layer, file: [u8], start: Size, units: Set<Text>) -> Entrie
 }
 
 // The base file begins by declaring the units that all three files may use.
-pub fn parse(contents: PerLayer<List<u8>>) -> PerLayer<EntriesByTag> fails BadLine {
+pub fn parse(contents: Contents) -> PerLayer<EntriesByTag> fails BadLine {
   // Each layer's entries are just what its own file's lines say.
   claim if succeeds {
     read_declaration(split_lines(contents.base)) returns declared and every layer: Layer {

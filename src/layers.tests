@@ -2,7 +2,7 @@ import ./helpers { files }
 import ./tag_line { Number }
 
 // The other two layers set no limits.
-fn with_file(layer: Layer, file: [u8]) -> PerLayer<List<u8>> {
+fn with_file(layer: Layer, file: [u8]) -> Contents {
   match layer {
     :base => files(file)
     :product => files("units: C\n", file)

@@ -1,6 +1,6 @@
 // Fetches the layers' files, with their revisions, from the server that the engineers keep them on.
 import web { Http }
-import ./layers { Layer, PerLayer }
+import ./layers { Contents, Layer, PerLayer }
 import ./tag_line
 import ./tries { HeadersFirst, admits_age }
 
@@ -10,7 +10,7 @@ pub type Name = Text where tag_line.is_name(it), "has to be a plain name, such a
 pub data Selection { product: Name, band: Name }
 
 // What the server had for one selection.
-pub data Snapshot { revisions: PerLayer<Text>, contents: PerLayer<List<u8>> }
+pub data Snapshot { revisions: PerLayer<Text>, contents: Contents }
 
 pub type FetchProblem =
   | no_response(Text)

@@ -29,7 +29,7 @@ fn with_product_response(response: Str) -> Outcome {
 }
 
 // Each file's contents are the path that the server was asked for.
-fn fetch_paths(selection: Selection) -> PerLayer<List<u8>> {
+fn fetch_paths(selection: Selection) -> Contents {
   with_server(
     call => send_and_close(http_response(call.path)),
     server => {

@@ -59,7 +59,7 @@ spec fn is_all_applied(layers: PerLayer<EntriesByTag>, tag: Text) -> Bool {
 }
 
 // Where a tag's first limit line is, counting through the layers from the base up.
-spec fn first_place(layers: PerLayer<EntriesByTag>, tag: Text) -> Int? {
+spec fn first_position(layers: PerLayer<EntriesByTag>, tag: Text) -> Int? {
   if ends.is_limit_line(layers.base.get(tag)) { return layers.base.position(tag) }
   if ends.is_limit_line(layers.product.get(tag)) {
     return layers.base.size + (try layers.product.position(tag))
@@ -71,8 +71,8 @@ spec fn first_place(layers: PerLayer<EntriesByTag>, tag: Text) -> Int? {
 
 // Whether the layers have this tag, and none that looks like it appears earlier.
 spec fn is_first_spelling(layers: PerLayer<EntriesByTag>, tag: Text) -> Bool {
-  first_place(layers, tag) is some(place) and every other: Text {
-    if looks_alike(tag, other) and first_place(layers, other) is some(later) { place < later }
+  first_position(layers, tag) is some(at) and every other: Text {
+    if looks_alike(tag, other) and first_position(layers, other) is some(later) { at < later }
   }
 }
 
@@ -137,8 +137,8 @@ spec fn tag_of(conflict: Conflict) -> Text {
 
 // Whether `tag` is in `limits`, and comes before every other tag there that looks like it.
 spec fn leads(limits: LimitsByTag, tag: Text) -> Bool {
-  limits.position(tag) is some(place) and every other: Text {
-    if looks_alike(tag, other) and limits.position(other) is some(later) { place < later }
+  limits.position(tag) is some(at) and every other: Text {
+    if looks_alike(tag, other) and limits.position(other) is some(later) { at < later }
   }
 }
 
@@ -154,7 +154,7 @@ fn override(edit limits: LimitsByTag, layers: PerLayer<EntriesByTag>, layer: Lay
 
   claim every tag: Text { result.get(tag) == obstacle_at(layers, layer, tag) }
 
-  // A tag keeps its place, and the new ones follow in their own order.
+  // A tag keeps its position, and the new ones follow in their own order.
   claim every tag: Text {
     if (old limits).has(tag) {
       limits.position(tag) == (old limits).position(tag)

@@ -109,11 +109,11 @@ fn model_rounded(hundredths: Int, direction: Int, places: Places?) -> Int {
 // Where a tag is set.
 data ModelSource { layer: Str, line_number: Int, line: ModelLine }
 
-fn ModelSource.place(self) -> Text { "{@layer} line {@line_number}" }
+fn ModelSource.location(self) -> Text { "{@layer} line {@line_number}" }
 
-data ModelEnd { value: Int, layers: Text, places: Text }
+data ModelEnd { value: Int, layers: Text, locations: Text }
 
-fn ModelEnd.traced(self) -> Text { "{model_number(@value)} ({@places})" }
+fn ModelEnd.traced(self) -> Text { "{model_number(@value)} ({@locations})" }
 
 // Looks down from the most specific line, until one sets the low (side 0) or the high (side 1).
 fn model_end(defined: [ModelSource], side: Int) -> ModelEnd {
@@ -131,7 +131,7 @@ fn model_end(defined: [ModelSource], side: Int) -> ModelEnd {
   ModelEnd {
     value,
     layers: behind.map(source => Text(source.layer)).join("+"),
-    places: behind.map(source => source.place()).join(" + "),
+    locations: behind.map(source => source.location()).join(" + "),
   }
 }
 
@@ -155,7 +155,7 @@ fn model_answer(
       line_number = index + if file is :base { 2 } else { 1 }
       source = ModelSource { layer, line_number, line: entry.value }
       defined = (sources.get(entry.key) else []) + [source]
-      prefix = "error: {entry.key.spelling}: {source.place()}"
+      prefix = "error: {entry.key.spelling}: {source.location()}"
       if defined[0].line.keyword != "" {
         errors.add("{prefix} changes a limit that no layer below sets\n")
       } else if [0, 1].any(side => model_end(defined, side).value.abs() > model_max) {
@@ -183,9 +183,9 @@ fn model_answer(
 
     first = sources.keys().filter(other => other.meant == model_tag.meant)[0]
     if first != model_tag {
-      first_place = sources[first][sources[first].size - 1].place()
+      first_location = sources[first][sources[first].size - 1].location()
       errors.add(
-        "error: {tag}: spelling ({winner.place()}) differs only in letter case from {first.spelling} ({first_place})\n"
+        "error: {tag}: spelling ({winner.location()}) differs only in letter case from {first.spelling} ({first_location})\n"
       )
     }
 
@@ -195,7 +195,7 @@ fn model_answer(
 
     for other in defined.filter(source => source.line.unit != unit) {
       errors.add(
-        "error: {tag}: unit {unit} ({winner.place()}) differs from {other.line.unit} ({other.place()})\n"
+        "error: {tag}: unit {unit} ({winner.location()}) differs from {other.line.unit} ({other.location()})\n"
       )
     }
   }

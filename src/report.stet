@@ -99,17 +99,17 @@ pub fn errors(messages: [Text]) -> Text {
   text
 }
 
-fn place(layer: Layer, line_number: Int) -> Text { "{layer} line {line_number}" }
+fn location(layer: Layer, line_number: Int) -> Text { "{layer} line {line_number}" }
 
 fn traced_end(end: TracedEnd) -> Text {
-  var places = ""
+  var locations = ""
   for layer in Layer.all {
     line_number = end.line_numbers.of(layer) else continue
-    if not places.is_empty() { places.add(" + ") }
-    places.add(place(layer, line_number))
+    if not locations.is_empty() { locations.add(" + ") }
+    locations.add(location(layer, line_number))
   }
 
-  "{number(end.value)} ({places})"
+  "{number(end.value)} ({locations})"
 }
 
 pub fn conflict(found: Conflict) -> Text {
@@ -120,19 +120,19 @@ pub fn conflict(found: Conflict) -> Text {
         :out_of_range => "shifts a limit out of range"
       }
 
-      "{tag}: {place(entry.layer, entry.line_number)} {reason}"
+      "{tag}: {location(entry.layer, entry.line_number)} {reason}"
     }
     :different_case(tag, winner, first_tag, first) => {
-      source = place(winner.layer, winner.line_number)
-      first_source = place(first.layer, first.line_number)
-      "{tag}: spelling ({source}) differs only in letter case from {first_tag} ({first_source})"
+      here = location(winner.layer, winner.line_number)
+      there = location(first.layer, first.line_number)
+      "{tag}: spelling ({here}) differs only in letter case from {first_tag} ({there})"
     }
     :low_above_high(tag, low, high) =>
       "{tag}: low {traced_end(low)} is above high {traced_end(high)}"
     :different_units(tag, overridden, winner) => {
-      winner_source = place(winner.layer, winner.line_number)
-      overridden_source = place(overridden.layer, overridden.line_number)
-      "{tag}: unit {winner.unit} ({winner_source}) differs from {overridden.unit} ({overridden_source})"
+      here = location(winner.layer, winner.line_number)
+      there = location(overridden.layer, overridden.line_number)
+      "{tag}: unit {winner.unit} ({here}) differs from {overridden.unit} ({there})"
     }
     :too_narrow(tag, low, high, places) => {
       precision = places.with_noun("decimal place", "decimal places")
@@ -142,7 +142,7 @@ pub fn conflict(found: Conflict) -> Text {
 }
 
 pub fn bad_line(bad: BadLine) -> Text {
-  "{place(bad.layer, bad.line_number)}: {line_problem(bad.problem)}"
+  "{location(bad.layer, bad.line_number)}: {line_problem(bad.problem)}"
 }
 
 fn line_problem(problem: LineProblem) -> Text {

@@ -64,13 +64,13 @@ assert plain.startswith("set merged\n") and " product\n" not in plain, plain[:50
 assert dropped == first, dropped[:500]
 
 
-def winning_place(tag):
+def winning_location(tag):
     return f"temperature line {tag + 1}" if tag < TAGS // 4 else f"base line {tag + 2}"
 
 
 assert capitals == "".join(
     f"error: T{tag:06}: spelling (product line {tag + 1}) differs only in letter case"
-    f" from t{tag:06} ({winning_place(tag)})\n"
+    f" from t{tag:06} ({winning_location(tag)})\n"
     for tag in range(TAGS)
 ), capitals[:500]
 
