@@ -1,8 +1,9 @@
 // Fetches the layers' files, with their revisions, from the server that the engineers keep them on.
 import web { Http }
 import ./layers { Contents, Layer, PerLayer }
+import ./responses { FetchProblem, File }
 import ./tag_line
-import ./tries { HeadersFirst, admits_age }
+import ./tries { HeadersFirst }
 
 pub type Name = Text where tag_line.is_name(it), "has to be a plain name, such as widget-2"
 
@@ -11,16 +12,6 @@ pub data Selection { product: Name, band: Name }
 
 // What the server had for one selection.
 pub data Snapshot { revisions: PerLayer<Text>, contents: Contents }
-
-pub type FetchProblem =
-  | no_response(Text)
-  | timed_out
-  | stored_copy
-  | status(u16)
-  | too_large
-  | no_length
-  | no_revision
-  | partial
 
 pub data Unavailable { layer: Layer, problem: FetchProblem }
 
@@ -47,8 +38,6 @@ pub fn at(url: Url) -> Server {
   Server { api: web.Client { site: web.site(url), timeout: time_per_try, retry, network } }
 }
 
-data File { revision: Text, contents: List<u8> }
-
 // The prover can't see how a Url's holes are filled in, so this is left to tests.
 fn path_of(layer: Layer, selection: Selection) -> Url {
   match layer {
@@ -56,31 +45,6 @@ fn path_of(layer: Layer, selection: Selection) -> Url {
     :product => "/products/{selection.product}.limits"
     :temperature => "/temperature/{selection.band}.limits"
   }
-}
-
-spec fn stated_revision(response: web.Response) -> Str? {
-  if response.header("etag") is some(etag) and not etag.is_blank() { return etag }
-  if response.header("last-modified") is some(date) and not date.is_blank() { return date }
-  none
-}
-
-spec fn says_stored(sent: web.SendResult) -> Bool {
-  opaque
-  sent is :response(response) and admits_age(response)
-}
-
-// Whether it has a Content-Range, before or after its body, other than that of a whole file.
-spec fn admits_part(response: web.Response) -> Bool {
-  size = response.body.size
-  any field in response.headers.raw() + response.trailers.raw() {
-    field.0.equals_no_case_ascii("content-range")
-      and field.1 != "bytes 0-" + signed_decimal(size - 1) + "/" + signed_decimal(size)
-  }
-}
-
-spec fn says_partial(sent: web.SendResult) -> Bool {
-  opaque
-  sent is :response(response) and admits_part(response)
 }
 
 // This never asks for a 304. Many servers make a revision from a file's size and its time in whole
@@ -97,25 +61,18 @@ fn Server.fetch(self, layer: Layer, selection: Selection) -> File fails Unavaila
       and not (request.truncate_body or request.status_only)
   }
 
-  // A file is taken exactly when the response is a 200 with a marked end and a revision, and
-  // doesn't say that it's a stored copy or a part of the file.
-  claim succeeds
-    == (last web.Client.send returned :response(response)
-      and response.status == 200
-      and not response.maybe_truncated
-      and not admits_age(response)
-      and not admits_part(response)
-      and stated_revision(response) is not none)
-
+  // A file is taken exactly when the response counts, and it's that response's body and revision.
+  claim succeeds == (last web.Client.send returned sent and responses.counts(sent))
   claim if succeeds {
     last web.Client.send returned :response(response)
       and response.body == result.contents
-      and stated_revision(response) == result.revision
+      and responses.revision_spec(response) == result.revision
   }
 
   claim if fails Unavailable(failure) { failure.layer == layer }
   claim (fails Unavailable { problem: :stored_copy, .. })
-    == (last web.Client.send returned :response(response) and admits_age(response))
+    == (last web.Client.send returned :response(response)
+      and responses.is_stored_copy_spec(response))
 
   // The header keeps a proxy from answering with a copy that it hasn't checked.
   call = web.Request { headers: [("cache-control", "no-cache")], max_body: max_file_mib << 20 }
@@ -123,42 +80,12 @@ fn Server.fetch(self, layer: Layer, selection: Selection) -> File fails Unavaila
     @api.send(path_of(layer, selection), call)
   }
 
-  if sent is :too_large(200, :body) { fail Unavailable { layer, problem: :too_large } }
-  if sent is :timed_out | :truncated(_, :timed_out | :stalled | :out_of_time) {
-    fail Unavailable { layer, problem: :timed_out }
-  }
-
-  :response(response) = sent else fail Unavailable { layer, problem: :no_response(sent.describe()) }
-  if tries.is_stored_copy(response) { fail Unavailable { layer, problem: :stored_copy } }
-  if response.status != 200 {
-    fail Unavailable { layer, problem: :status(response.status) }
-  }
-
-  if response.maybe_truncated { fail Unavailable { layer, problem: :no_length } }
-  revision = revision_of(response) else fail Unavailable { layer, problem: :no_revision }
-  if is_partial(response) { fail Unavailable { layer, problem: :partial } }
-  File { revision, contents: response.body }
-}
-
-fn is_partial(response: web.Response) -> Bool {
-  claim result == admits_part(response)
-
-  whole = "bytes 0-{response.body.size - 1}/{response.body.size}"
-  fields = response.headers.raw() + response.trailers.raw()
-  fields.any(((name, value)) => name.equals_no_case_ascii("content-range") and value != whole)
-}
-
-fn revision_of(response: web.Response) -> Text? {
-  for name in ["etag", "last-modified"] {
-    if response.header(name) is some(value) and not value.is_blank() { return Text(value) }
-  }
-
-  none
+  responses.file_from(sent) catch problem { fail Unavailable { layer, problem } }
 }
 
 fn Server.fetch_all(self, selection: Selection) -> Snapshot fails Unavailable {
   claim if succeeds {
-    every web.Client.send returned sent { not says_stored(sent) and not says_partial(sent) }
+    every web.Client.send returned sent { responses.counts(sent) }
   }
 
   claim if succeeds {
@@ -235,9 +162,9 @@ pub fn Server.current(self, selection: Selection) -> Snapshot fails Unavailable 
         and every at in 0..4 { readings[at].result?.contents == result.contents })
   }
 
-  // Nothing comes of a request in which any response said that it was a stored copy, or a part.
+  // Nothing comes of a request in which any response didn't count, such as a stored copy or a part.
   claim if succeeds {
-    every web.Client.send returned sent { not says_stored(sent) and not says_partial(sent) }
+    every web.Client.send returned sent { responses.counts(sent) }
   }
 
   // A file that couldn't be fetched ends the request.

@@ -117,17 +117,6 @@ test "only a whole file's exact Content-Range counts, as a header or a trailer" 
   expect if is_whole { outcome is :fetched(_) } else { outcome == product_is_unavailable(:partial) }
 }
 
-test "a Content-Range that isn't UTF-8 marks a part too" {
-  head = concat(["content-range: ", [0xff], "\r\n"])
-  expect is_partial(web.Response { status: 200, headers: web.Headers { head } })
-}
-
-test "an empty file's range is held to the same form" {
-  (range, is_whole) = each(("bytes 0--1/0", true), ("bytes 0-0/0", false), ("bytes */0", false))
-  headers = web.Headers.of([("content-range", range)])
-  expect is_partial(web.Response { status: 200, headers }) == not is_whole
-}
-
 test "a part that's refused for something else gets that reason" {
   (status, etag, body, framing, problem): (Int, Str?, Str, Framing, FetchProblem) = each(
     (206, "1", "#\n", :length, :status(206)),

@@ -1,20 +1,11 @@
-// Makes each try of a call for the HTTP client, so that it doesn't retry a proxy's stored copy.
+// Makes each try of a call for the HTTP client, in order to change two things that the client does.
 //
-// Looking at a call's result would be too late. By then the client has retried a 503 or a body that
-// broke off, and has dropped their headers.
+// - It mustn't retry a proxy's stored copy. Looking at a call's result would be too late. By then
+//   the client has retried a 503 or a body that broke off, and has dropped their headers.
+// - It has to report a last try that runs out of time as a timeout, even if that try was still
+//   connecting.
 import web { Http, Response, SendResult }
-
-// Whether any of its Age headers is other than 0, in any encoding.
-pub spec fn admits_age(response: Response) -> Bool {
-  any field in response.headers.raw() { field.0.equals_no_case_ascii("age") and field.1 != "0" }
-}
-
-pub fn is_stored_copy(response: Response) -> Bool {
-  claim result == admits_age(response)
-
-  // `Response.header` would miss a second Age, and one that isn't UTF-8.
-  response.headers.raw().any(((name, value)) => name.equals_no_case_ascii("age") and value != "0")
-}
+import ./responses { is_stored_copy, is_stored_copy_spec }
 
 // `time_limit` covers a try's whole download.
 pub data HeadersFirst { time_limit: Duration }
@@ -56,7 +47,8 @@ pub HeadersFirst is Http {
 fn HeadersFirst.download(self, url: Url, via: web.Route, request: web.Request) -> SendResult {
   claim if succeeds {
     result is :response(response)
-      and (admits_age(response) or (last read_body returned body and response.body == body))
+      and (is_stored_copy_spec(response)
+        or (last read_body returned body and response.body == body))
   }
 
   var call = web.open(request, @time_limit, opening => match Http.send(url, via, opening) {
