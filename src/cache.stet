@@ -1,8 +1,9 @@
 // Keeps merged sets, keyed by the content hashes of their layers.
 import lru
 import sha256
+import ./conflicts { Refusal }
 import ./layers { BadLine, Contents, PerLayer }
-import ./merge { EmptySet, MergedSet, Refusal }
+import ./merge { EmptySet, MergedSet }
 import ./rounding { Places }
 
 // A station switches among a few products and bands. A set weighs as much as its three files, and

@@ -1,10 +1,11 @@
 import ./helpers { files }
+import ./overrides { TracedEnd }
 
 fn merged(base: Str, product: Str = "", temperature: Str = "") -> LimitsByTag {
   merge(layers.parse(files("units: C F\n{base}\n", "{product}\n", "{temperature}\n"))).limits
 }
 
-fn conflicts(base: Str, product: Str = "", temperature: Str = "") -> List<Conflict> {
+fn conflicts_of(base: Str, product: Str = "", temperature: Str = "") -> List<Conflict> {
   _ = merged(base, product, temperature) catch Refusal(refusal) { return refusal.conflicts }
   []
 }
@@ -30,17 +31,17 @@ test "temperature wins over product, and product over base" {
 }
 
 test "low may equal high, but not pass it" {
-  expect conflicts("a C 1.0 1\nb C 0 -0\nc C -10 -9\nd C 9 10").is_empty()
-  expect conflicts("a C 0 1", "a C 1.000000001 1")
+  expect conflicts_of("a C 1.0 1\nb C 0 -0\nc C -10 -9\nd C 9 10").is_empty()
+  expect conflicts_of("a C 0 1", "a C 1.000000001 1")
     == [:low_above_high("a", from_line(1.000000001, :product, 1), from_line(1, :product, 1))]
 }
 
 test "a pair that's the wrong way round doesn't matter once it's overridden" {
-  expect conflicts("a C 2 1", "a C 3 1", "a C 1 2").is_empty()
+  expect conflicts_of("a C 2 1", "a C 3 1", "a C 1 2").is_empty()
 }
 
 test "every conflict is named" {
-  found = conflicts("a C 2 1\nb C 1 2\nc C 1 2", "b F 1 2", "b C 1 2\nc F 2 1")
+  found = conflicts_of("a C 2 1\nb C 1 2\nc C 1 2", "b F 1 2", "b C 1 2\nc F 2 1")
   expect found is [
     _,
     :different_units("b", Entry { layer: :product, .. }, Entry { layer: :temperature, .. }),

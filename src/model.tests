@@ -3,10 +3,11 @@
 // both.
 import server/scenarios { Peers }
 import ./cache { Cache }
+import ./conflicts { Refusal }
 import ./end_to_end/plant { FileServer, ask, etag_of, publish, with_console }
 import ./helpers
 import ./layers { BadLine, PerLayer }
-import ./merge { EmptySet, Refusal }
+import ./merge { EmptySet }
 import ./report
 import ./rounding { Places }
 

@@ -1,11 +1,12 @@
 // Words the merged limits, and the reasons that there may be none.
 import printf
 import ./cache { Served }
+import ./conflicts { Conflict }
 import ./ends { Limit, Source }
 import ./layers { BadLine, Layer, LineProblem, PerLayer }
 import ./tag_line { LineError, Number }
 import ./limits_server { KeepsChanging, Unavailable }
-import ./merge { Conflict, TracedEnd }
+import ./overrides { TracedEnd }
 
 // Ends each answer, so that a console can tell a whole one from one that was cut off.
 pub const end_line = "end\n"

@@ -1,10 +1,11 @@
 // Answers a station's requests for its limits.
 import io
 import ./cache { Cache }
+import ./conflicts { Refusal }
 import ./layers { BadLine }
 import ./tag_line
 import ./limits_server { KeepsChanging, Name, Selection, Server, Unavailable }
-import ./merge { EmptySet, Refusal }
+import ./merge { EmptySet }
 import ./report
 import ./rounding { Places }
 
