@@ -4,7 +4,7 @@ import sha256
 import ./conflicts { Refusal }
 import ./layers { BadLine, Contents, PerLayer }
 import ./merge { EmptySet, MergedSet }
-import ./rounding { Places }
+import ./rounding { Places, TooNarrow }
 
 // A station switches among a few products and bands. A set weighs as much as its three files, and
 // the largest that can be fetched fits.
@@ -66,7 +66,8 @@ fn hashes_of(contents: Contents) -> Hashes {
 
 // Returns the merged set for these files. There's no way to look one up by a product's name or a
 // revision, so a caller has to have fetched the files.
-pub fn Cache.merged(edit self, contents: Contents) -> Served fails BadLine | Refusal | EmptySet {
+pub fn Cache.merged(edit self, contents: Contents) -> Served
+    fails BadLine | Refusal | EmptySet | TooNarrow {
   // Cached or not, the answer is what merging these three files gives.
   claim if not (old self).has_collision_with(contents) {
     if succeeds { is_merge_of(result.set, contents, @places) }
@@ -84,6 +85,11 @@ pub fn Cache.merged(edit self, contents: Contents) -> Served fails BadLine | Ref
 
   claim if fails EmptySet(_) {
     merge.merge_to_places(layers.parse(contents), @places) fails EmptySet(_)
+  }
+
+  claim if fails TooNarrow(narrow) {
+    merge.merge_to_places(layers.parse(contents), @places) fails TooNarrow(found)
+      and found == narrow
   }
 
   // A cached set was stored under all three of these files' hashes.

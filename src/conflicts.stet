@@ -4,14 +4,12 @@ import ./layers { EntriesByTag, Entry, Layer, PerLayer }
 import ./overrides {
   LimitsByTag, Obstacles, TracedEnd, applied, is_all_applied, is_trace_of, obstacle_at, trace_end,
 }
-import ./rounding { Places }
 
 pub type Conflict =
   | not_applied(tag: Text, entry: Entry, Obstacle)
   | different_case(tag: Text, winner: Entry, first_tag: Text, first: Entry)
   | low_above_high(tag: Text, low: TracedEnd, high: TracedEnd)
   | different_units(tag: Text, overridden: Entry, winner: Entry)
-  | too_narrow(tag: Text, low: TracedEnd, high: TracedEnd, Places)
 
 pub data Refusal { conflicts: List<Conflict> }
 
@@ -80,13 +78,12 @@ pub spec fn has_conflict(layers: PerLayer<EntriesByTag>, conflict: Conflict) -> 
     :different_units(_, overridden, winner) => most_specific(entries) == winner
       and (entries.base == overridden or entries.product == overridden)
       and overridden.unit != winner.unit
-    :too_narrow(_, _, _, _) => false  // Only rounding finds these.
   }
 }
 
-pub spec fn tag_of(conflict: Conflict) -> Text {
+spec fn tag_of(conflict: Conflict) -> Text {
   match conflict {
-    :not_applied(tag, _, _) | :too_narrow(tag, _, _, _) => tag
+    :not_applied(tag, _, _) => tag
     :different_case(tag, _, _, _) | :low_above_high(tag, _, _) | :different_units(tag, _, _) => tag
   }
 }

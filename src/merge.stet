@@ -1,12 +1,12 @@
-// Merges the layers into a set that's fit to serve, or refuses them.
-import ./conflicts {
-  Conflict, Refusal, find_conflicts, has_conflict, is_in_conflict, looks_alike, tag_of,
-}
+// Merges the layers into a set that's fit to serve, or refuses them. The steps are in
+// overrides.stet, conflicts.stet and rounding.stet, and the claims here say what they come to
+// together.
+import ./conflicts { Conflict, Refusal, find_conflicts, has_conflict, is_in_conflict, looks_alike }
 import ./ends { Limit }
 import ./layers { EntriesByTag, Entry, Layer, PerLayer }
-import ./overrides { LimitsByTag, entries_of, is_all_applied, is_trace_of, override, trace_end }
+import ./overrides { LimitsByTag, entries_of, is_all_applied, override }
+import ./rounding { NarrowPair, Places, TooNarrow }
 import ./tag_line { Number }
-import ./rounding { Places }
 
 // Limits that are fit to serve. The tags are in the order of their first limit lines, from the base
 // up.
@@ -16,6 +16,14 @@ pub type MergedSet { pub readonly limits: LimitsByTag }
   claim every tag, _ in @limits {
     every other, _ in @limits { not looks_alike(tag, other) }
   }
+
+// Whether a station that holds this many places can take every limit as it is.
+pub spec fn MergedSet.fits(self, places: Places?) -> Bool {
+  count = places else return true
+  every _, limit in @limits {
+    rounding.fits(limit.low.value, count) and rounding.fits(limit.high.value, count)
+  }
+}
 
 // No layer defines a limit, so the station would have no alarms.
 pub data EmptySet {}
@@ -90,102 +98,19 @@ pub fn merge(layers: PerLayer<EntriesByTag>) -> MergedSet fails Refusal | EmptyS
   MergedSet { limits }
 }
 
-// Whether `rounded` has the same tags, units and sources, with each low rounded up and each high
-// down.
-spec fn is_rounding_of(rounded: LimitsByTag, exact: LimitsByTag, places: Places) -> Bool {
-  every tag: Text {
-    if exact.get(tag) is some(limit) {
-      rounded.get(tag) is some(served) and rounds_to(limit, served, places)
-    } else {
-      not rounded.has(tag)
-    }
-  }
-}
-
-spec fn rounds_to(limit: Limit, served: Limit, places: Places) -> Bool {
-  served.unit == limit.unit
-    and served.low.source == limit.low.source
-    and served.high.source == limit.high.source
-    and rounding.rounds_up_to(limit.low.value, served.low.value, places)
-    and rounding.rounds_down_to(limit.high.value, served.high.value, places)
-}
-
-spec fn is_too_narrow(limit: Limit, places: Places) -> Bool {
-  rounding.is_too_narrow(limit.low.value, limit.high.value, places)
-}
-
-// Whether this pair really is too narrow, and the conflict names every line behind each end.
-spec fn is_narrow_pair(layers: PerLayer<EntriesByTag>, places: Places, conflict: Conflict) -> Bool {
-  conflict is :too_narrow(tag, low, high, named_places)
-    and named_places == places
-    and is_trace_of(entries_of(layers, tag), :low, low)
-    and is_trace_of(entries_of(layers, tag), :high, high)
-    and rounding.is_too_narrow(low.value, high.value, places)
-}
-
-// Whether a station that holds this many places can take every limit as it is.
-pub spec fn MergedSet.fits(self, places: Places?) -> Bool {
-  count = places else return true
-  every _, limit in @limits {
-    rounding.fits(limit.low.value, count) and rounding.fits(limit.high.value, count)
-  }
-}
-
-fn round_limits(take set: MergedSet, layers: PerLayer<EntriesByTag>, places: Places) -> MergedSet
-    fails Refusal {
-  proved require every tag: Text { ends.come_to(entries_of(layers, tag), set.limits.get(tag)) }
-  claim if succeeds { is_rounding_of(result.limits, (old set).limits, places) }
-  claim fails == any _, limit in (old set).limits { is_too_narrow(limit, places) }
-  claim if fails Refusal(refusal) {
-    not refusal.conflicts.is_empty() and every conflict: Conflict {
-      refusal.conflicts.has(conflict) == is_narrow_pair(layers, places, conflict)
-    }
-  }
-
-  spec exact = set.limits
-  var limits = take set.limits, conflicts = List<Conflict>()
-  for tag, edit limit in limits {
-    invariant every conflict: Conflict {
-      conflicts.has(conflict)
-        == (is_narrow_pair(layers, places, conflict) and not _rest.has(tag_of(conflict)))
-    }
-
-    invariant conflicts.is_empty()
-      == every done, was in exact { _rest.has(done) or not is_too_narrow(was, places) }
-    invariant every done, was in exact {
-      limits.get(done) is some(now)
-        and now.low.value <= now.high.value
-        and if _rest.has(done) or is_too_narrow(was, places) {
-          now == was
-        } else {
-          rounds_to(was, now, places)
-        }
-    }
-
-    if rounding.inward(limit.low.value, limit.high.value, places) is some((low, high)) {
-      limit.low.value = low
-      limit.high.value = high
-    } else {
-      low = trace_end(layers, tag, limit.low)
-      conflicts.push(:too_narrow(tag, low, trace_end(layers, tag, limit.high), places))
-    }
-  }
-
-  if not conflicts.is_empty() { fail Refusal { conflicts } }
-  MergedSet { limits }
-}
-
 // The set for a station that holds this many decimal places, or with none, all of them. Rounding
 // comes last, so it has no part in a shift or in the merge's own refusals.
 pub fn merge_to_places(layers: PerLayer<EntriesByTag>, places: Places?) -> MergedSet
-    fails Refusal | EmptySet {
+    fails Refusal | EmptySet | TooNarrow {
   // Whatever the merge refuses gets the same refusal.
-  claim if merge(layers) fails problem { fails problem }
+  claim if merge(layers) fails Refusal(refusal) { fails Refusal(same) and same == refusal }
+  claim if merge(layers) fails EmptySet(_) { fails EmptySet(_) }
 
   claim if merge(layers) returns exact {
     if places is some(count) {
-      (fails == any _, limit in exact.limits { is_too_narrow(limit, count) })
-        and (fails or is_rounding_of(result.limits, exact.limits, count))
+      (fails == any _, limit in exact.limits {
+        rounding.is_too_narrow(limit.low.value, limit.high.value, count)
+      }) and (fails or rounding.is_rounding_of(result.limits, exact.limits, count))
     } else {
       succeeds and identical(result, exact)
     }
@@ -193,11 +118,12 @@ pub fn merge_to_places(layers: PerLayer<EntriesByTag>, places: Places?) -> Merge
 
   // Any other refusal lists every pair that's too narrow, and nothing else.
   claim if fails and merge(layers) returns _ and places is some(count) {
-    fails Refusal(refusal) and every conflict: Conflict {
-      refusal.conflicts.has(conflict) == is_narrow_pair(layers, count, conflict)
+    fails TooNarrow(narrow) and every pair: NarrowPair {
+      narrow.pairs.has(pair) == rounding.has_narrow_pair(layers, count, pair)
     }
   }
 
+  claim if fails TooNarrow(narrow) { not narrow.pairs.is_empty() }
   claim if fails Refusal(refusal) { not refusal.conflicts.is_empty() }
   claim if succeeds { result.fits(places) }
 
@@ -219,5 +145,6 @@ pub fn merge_to_places(layers: PerLayer<EntriesByTag>, places: Places?) -> Merge
   }
 
   set = merge(layers)
-  round_limits(set, layers, places else return set)
+  count = places else return set
+  MergedSet { limits: rounding.round_limits(take set.limits, layers, count) }
 }

@@ -69,10 +69,20 @@ test "rounding changes only a set's numbers" {
 }
 
 test "every pair that's too narrow to round is named, as it was before rounding" {
-  expect to_one_place("b C 1.21 2\nc C 1 2\na C 0.05 0.05", "high: b C 1.29") fails Refusal {
-    conflicts: [
-      :too_narrow("b", from_line(1.21, :base, 2), from_line(1.29, :product, 1), 1),
-      :too_narrow("a", from_line(0.05, :base, 4), from_line(0.05, :base, 4), 1),
+  expect to_one_place("b C 1.21 2\nc C 1 2\na C 0.05 0.05", "high: b C 1.29") fails TooNarrow {
+    pairs: [
+      NarrowPair {
+        tag: "b",
+        low: from_line(1.21, :base, 2),
+        high: from_line(1.29, :product, 1),
+        places: 1,
+      },
+      NarrowPair {
+        tag: "a",
+        low: from_line(0.05, :base, 4),
+        high: from_line(0.05, :base, 4),
+        places: 1,
+      },
     ],
   }
 }

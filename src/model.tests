@@ -9,7 +9,7 @@ import ./helpers
 import ./layers { BadLine, PerLayer }
 import ./merge { EmptySet }
 import ./report
-import ./rounding { Places }
+import ./rounding { Places, TooNarrow }
 
 with scenarios, Peers = FileServer.new()
 
@@ -293,6 +293,7 @@ fn check_layers(
       BadLine(bad) => [report.bad_line(bad)]
       Refusal(refusal) => refusal.conflicts.map(report.conflict)
       EmptySet(_) => [report.empty_set]
+      TooNarrow(narrow) => narrow.pairs.map(report.narrow_pair)
     }) + report.end_line
   }
 

@@ -4,9 +4,10 @@ import ./cache { Served }
 import ./conflicts { Conflict }
 import ./ends { Limit, Source }
 import ./layers { BadLine, Layer, LineProblem, PerLayer }
-import ./tag_line { LineError, Number }
 import ./limits_server { KeepsChanging, Unavailable }
 import ./overrides { TracedEnd }
+import ./rounding { NarrowPair }
+import ./tag_line { LineError, Number }
 
 // Ends each answer, so that a console can tell a whole one from one that was cut off.
 pub const end_line = "end\n"
@@ -135,11 +136,13 @@ pub fn conflict(found: Conflict) -> Text {
       there = location(overridden.layer, overridden.line_number)
       "{tag}: unit {winner.unit} ({here}) differs from {overridden.unit} ({there})"
     }
-    :too_narrow(tag, low, high, places) => {
-      precision = places.with_noun("decimal place", "decimal places")
-      "{tag}: low {traced_end(low)} would be above high {traced_end(high)} if rounded to {precision}"
-    }
   }
+}
+
+pub fn narrow_pair(pair: NarrowPair) -> Text {
+  (low, high) = (traced_end(pair.low), traced_end(pair.high))
+  precision = pair.places.with_noun("decimal place", "decimal places")
+  "{pair.tag}: low {low} would be above high {high} if rounded to {precision}"
 }
 
 pub fn bad_line(bad: BadLine) -> Text {

@@ -3,11 +3,11 @@ import io
 import ./cache { Cache }
 import ./conflicts { Refusal }
 import ./layers { BadLine }
-import ./tag_line
 import ./limits_server { KeepsChanging, Name, Selection, Server, Unavailable }
 import ./merge { EmptySet }
 import ./report
-import ./rounding { Places }
+import ./rounding { Places, TooNarrow }
+import ./tag_line
 
 // Why a request got no limits.
 pub type NoLimits = refused(messages: List<Text>) | unavailable(message: Text)
@@ -53,13 +53,15 @@ pub fn Station.answer(edit self, selection: Selection) -> Text fails NoLimits {
   claim fails == (Server.current failed _ or Cache.merged failed _)
   claim (fails :unavailable(_)) == (Server.current failed _)
 
-  // A refusal has a message for each of its conflicts, and no other.
+  // A refusal has a message for each of its conflicts or narrow pairs, and no other.
   claim every Cache.merged failed problem {
     match problem {
       BadLine(bad) => fails :refused(messages) and messages == [report.bad_line(bad)]
       Refusal(refusal) =>
         fails :refused(messages) and messages == refusal.conflicts.map(report.conflict)
       EmptySet(_) => fails :refused(messages) and messages == [report.empty_set]
+      TooNarrow(narrow) =>
+        fails :refused(messages) and messages == narrow.pairs.map(report.narrow_pair)
     }
   }
 
@@ -75,6 +77,7 @@ pub fn Station.answer(edit self, selection: Selection) -> Text fails NoLimits {
       BadLine(bad) => [report.bad_line(bad)]
       Refusal(refusal) => refusal.conflicts.map(report.conflict)
       EmptySet(_) => [report.empty_set]
+      TooNarrow(narrow) => narrow.pairs.map(report.narrow_pair)
     })
   }
 
