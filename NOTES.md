@@ -29,7 +29,7 @@ None.
 - A `low:`, `high:` or `shift:` line can't be applied unless a less specific layer has a limit line for the very same tag. Nor can a shift that takes either end outside the range of numbers. Each such line is a conflict, even if a more specific layer overrides it. The rest of the merge takes the whole line as a comment, so its other end, its unit and its spelling count for nothing.
 - Of tags that differ only in letter case, in one file or two, each later spelling gets one error, against the spelling that appears first from the base up, with the lines that win for each.
 - A set with no limits is refused for its lines that can't be applied, if it has any. One limit in any layer is enough.
-- Low may equal high, also after rounding.
+- Low may equal high, also after rounding. Rounding doesn't change an end's source.
 - A pair with an end that would round to beyond the range of numbers is too narrow.
 
 ### Printing
@@ -39,9 +39,9 @@ None.
 ### Fetching and caching
 - A product or a band with no overrides still needs a file, which may be empty. A missing one is an error, so that a misspelled product doesn't get the base limits.
 - A file counts only with status 200 and a length or chunks. Redirects aren't followed.
-- A `Content-Range` counts as a trailer too, and its value has to match to the letter, so an empty file's could only be `bytes 0--1/0`. It's looked at last: a response that has another fault gets that error, and one whose body breaks off is a lost call, which is retried.
+- Each `Content-Range`, as a header or a trailer, has to be exactly `bytes 0-M/N`, where N is the number of bytes in the body and M is N minus 1. So an empty file's could only be `bytes 0--1/0`. Any other value fails the request, cached set or not, and isn't retried. It's looked at last: a response that has another fault gets that error, and one whose body breaks off is a lost call, which is retried.
 - A revision is the response's `ETag`, or else its `Last-Modified`. If it changes and the content doesn't, the cached set is served, under the new revision.
 - A response is a proxy's stored copy if any of its `Age` headers is other than exactly `0`, even an empty or unreadable one. Whatever its status, it isn't retried, and the request fails, cached set or not. The HTTP client hides the headers of a redirect whose body breaks off, so that counts as a lost call.
-- A file may have up to 16 MiB, and each try gets 5 s, from connecting to the last byte, so the largest needs 3.4 MB/s. If the last try runs out of time, the error says that the file didn't arrive within 5 s.
-- If a request fails because the files kept changing, the error names the first layer whose revision or content differed between the last two readings. That needn't be the one whose content changed.
+- A file may have up to 16 MiB. A try's 5 s run from connecting to the last byte, so the largest file needs 3.4 MB/s. If the last try runs out of time, that's the error, whatever the earlier ones met.
+- A request reads all three files until two readings in a row agree in revision and content, up to four times. If none do, but all four have the same contents, as when two servers behind one address give the same files different `ETag`s, it goes on under the fourth reading's revisions. Otherwise it fails, and the error names the first layer whose revision or content differed between the last two readings. That needn't be the one whose content changed.
 - The cache holds up to 64 sets, from up to 64 MiB of files, and drops the one that was used longest ago. It ends with the process.
