@@ -2,7 +2,7 @@
 import server/scenarios { Peers }
 import ../helpers { call_for, calls_per_request, usual_base, usual_limits, usual_product }
 import ./plant {
-  FileServer, ask, cached, file_response, paths_asked_for, plant_base, publish, publish_layers,
+  FileServer, ask, cached, file_response, paths_asked_for, plain_base, publish, publish_layers,
   publish_plant, refused, reply, run, script, served, session, unavailable, widget_when_hot,
   with_console,
 }
@@ -53,7 +53,7 @@ test "two products with the same bytes share a cached set, each under its own re
 }
 
 test "one band's shift applies to each product's own limit, cached or not" {
-  publish_layers(plant_base, "oven C 160 170\n", "shift: oven C 0 -5\n")
+  publish_layers(plain_base, "oven C 160 170\n", "shift: oven C 0 -5\n")
   publish("products/q", "")
   feed = "feed bar 1.5 4 base"
   limits_of_p = ["oven C 160 165 product/product+temperature", feed]
@@ -62,7 +62,7 @@ test "one band's shift applies to each product's own limit, cached or not" {
     expect ask(console, "q t") == reply(served(["oven C 150 215 base/base+temperature", feed]))
     expect ask(console, "p t") == reply(cached(limits_of_p))
 
-    publish("base", plant_base.replace("150 220", "150 210"))
+    publish("base", plain_base.replace("150 220", "150 210"))
     expect ask(console, "q t")
       == reply(served(["oven C 150 205 base/base+temperature", feed], revisions: ["2", "1", "1"]))
   })

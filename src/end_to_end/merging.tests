@@ -1,7 +1,7 @@
 // Which limits the three layers come to, and which conflicts refuse them.
 import server/scenarios { Peers }
 import ./plant {
-  FileServer, plant_base, publish, publish_layers, publish_plant, refused, run, served, session,
+  FileServer, plain_base, publish, publish_layers, publish_plant, refused, run, served, session,
   widget_when_hot,
 }
 
@@ -65,20 +65,20 @@ test "two tags in one file have to differ in more than letter case" {
 // ## Lines that set one end, or shift a limit
 
 test "a line can set one end, and leave the other alone" {
-  publish_layers(plant_base, "oven C 160 200\n", "low: feed bar 2\nhigh: oven C 190\n")
+  publish_layers(plain_base, "oven C 160 200\n", "low: feed bar 2\nhigh: oven C 190\n")
   expect run("p t")
     == served(["oven C 160 190 product/temperature", "feed bar 2 4 temperature/base"])
 }
 
 test "ends from two layers have to be in order" {
-  publish_layers(plant_base, "low: oven C 195\n", "# hot\nhigh: oven C 190\n")
+  publish_layers(plain_base, "low: oven C 195\n", "# hot\nhigh: oven C 190\n")
   expect run("p t")
     == refused(["oven: low 195 (product line 1) is above high 190 (temperature line 2)"])
 }
 
 test "two shifts add up exactly, and an amount of zero leaves its end alone" {
   publish_layers(
-    plant_base,
+    plain_base,
     "shift: oven C +10 -20\nshift: feed bar 0.1 0\n",
     "shift: oven C 0 -5\nshift: feed bar 0.2 -0.0\n",
   )
@@ -90,7 +90,7 @@ test "two shifts add up exactly, and an amount of zero leaves its end alone" {
 
 test "setting an end discards the shifts below it, and a pair may be out of order on the way" {
   publish_layers(
-    plant_base,
+    plain_base,
     "shift: oven C 100 0\nshift: feed bar 1 1\nglue C 40 60\nlow C 1 2\n",
     "low: oven C 155\nshift: glue C -2 -2\nshift: low C 0 0\n",
   )
@@ -104,7 +104,7 @@ test "setting an end discards the shifts below it, and a pair may be out of orde
 
 test "a refusal names every line behind each end, and a shift of zero can't change the unit" {
   publish_layers(
-    plant_base,
+    plain_base,
     "low: oven C 195\nhigh: feed bar 3\n",
     "shift: oven C 0 -30\nshift: feed C 0 0\n",
   )
@@ -116,7 +116,7 @@ test "a refusal names every line behind each end, and a shift of zero can't chan
 }
 
 test "a shift may bring the ends together" {
-  publish_layers(plant_base, "low: oven C 195\nhigh: feed bar 3\n", "shift: oven C 0 -25\n")
+  publish_layers(plain_base, "low: oven C 195\nhigh: feed bar 3\n", "shift: oven C 0 -25\n")
   expect run("p t")
     == served(["oven C 195 195 product/base+temperature", "feed bar 1.5 3 base/product"])
 }
@@ -129,7 +129,7 @@ test "the base has no limit below it to change" {
 }
 
 test "a low and a high from two layers don't add a tag" {
-  publish_layers(plant_base, "low: vat C 1\n", "high: vat C 2\n")
+  publish_layers(plain_base, "low: vat C 1\n", "high: vat C 2\n")
   expect run("p t") == refused([
     "vat: product line 1 changes a limit that no layer below sets",
     "vat: temperature line 1 changes a limit that no layer below sets",
@@ -137,7 +137,7 @@ test "a low and a high from two layers don't add a tag" {
 }
 
 test "a line with no limit to change gives its tag no place, spelling or unit" {
-  publish_layers(plant_base, "low: Vat bar 1\n", "vat C 2 1\nVat C 1 2\n")
+  publish_layers(plain_base, "low: Vat bar 1\n", "vat C 2 1\nVat C 1 2\n")
   expect run("p t") == refused([
     "Vat: product line 1 changes a limit that no layer below sets",
     "vat: low 2 (temperature line 1) is above high 1 (temperature line 1)",
@@ -147,7 +147,7 @@ test "a line with no limit to change gives its tag no place, spelling or unit" {
 
 test "lines that can't be applied come first, by layer and line, even if they're overridden" {
   publish_layers(
-    plant_base,
+    plain_base,
     "tank C 9 1\nhigh: Oven C 200\nshift: feed bar 0 9223372033\n",
     "low: Oven C 1\nfeed bar 1 2\n",
   )
@@ -160,14 +160,14 @@ test "lines that can't be applied come first, by layer and line, even if they're
 }
 
 test "a shift may reach the largest number" {
-  publish_layers(plant_base, "shift: feed bar 0 9223372032.854775807\n")
+  publish_layers(plain_base, "shift: feed bar 0 9223372032.854775807\n")
   expect run("p t")
     == served(["oven C 150 220 base", "feed bar 1.5 9223372036.854775807 base/base+product"])
 }
 
 test "a shift may reach the smallest number" {
   publish_layers(
-    plant_base,
+    plain_base,
     "shift: feed bar -9223372036.854775808 0\n",
     "shift: feed bar -1.5 0\n",
   )
@@ -184,6 +184,6 @@ test "a shift that's just out of range is refused, even if the next would bring 
 }
 
 test "neither end nor the unit of a shift that's out of range counts in the rest of the merge" {
-  publish_layers(plant_base, "shift: oven bar 100 9223372036\n")
+  publish_layers(plain_base, "shift: oven bar 100 9223372036\n")
   expect run("p t") == refused(["oven: product line 1 shifts a limit out of range"])
 }

@@ -57,7 +57,8 @@ pub fn publish_layers(base: Str, product: Str = "", temperature: Str = "") {
   publish("temperature/t", temperature)
 }
 
-pub const plant_base = "units: C bar\noven C 150 220\nfeed bar 1.5 4\n"
+// Its numbers are easier to add to than those of `helpers.usual_base`.
+pub const plain_base = "units: C bar\noven C 150 220\nfeed bar 1.5 4\n"
 
 // Publishes the three files that the request `widget hot` reads, which each win for one tag.
 pub fn publish_plant() {

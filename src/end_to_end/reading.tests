@@ -2,7 +2,7 @@
 import server/scenarios { Peers }
 import ../tag_line
 import ./plant {
-  FileServer, plant_base, publish, publish_layers, publish_plant, refused, run, served,
+  FileServer, plain_base, publish, publish_layers, publish_plant, refused, run, served,
 }
 
 with scenarios, Peers = FileServer.new()
@@ -35,7 +35,7 @@ test "a bad line with a keyword is refused, before any conflict" {
     ("low: oven C 160\nhigh: oven C 200\n", "line 2: oven is already set on line 1"),
     ("low: ovn C 1\noven C - 200\n", "line 2: '-' isn't a decimal number, such as -12.5"),
   )
-  publish_layers(plant_base, product)
+  publish_layers(plain_base, product)
   expect run("p t") == refused(["product {error}"])
 }
 
